@@ -1,0 +1,14 @@
+# Notes
+
+## Open questions
+- **Must a graph that's already in separate pieces be refused?** The spec says that everyone has to get everywhere, so it is, and the refusal names a group with no way out. To keep just the routes inside each piece, pass the pieces one at a time.
+- **Does "evenly" ask for more than relieving the busiest node?** We take it that it does. Otherwise one node with many fixed edges would excuse any unfairness among the rest. So the loads are evened out all the way down, with or without a limit.
+- **Is the load limit one number for all nodes?** We take it that it is. Nodes have no limits of their own, and edges have no weights.
+
+## Rules that must always hold
+1. Every free edge gets exactly one direction, and a fixed one never changes.
+2. After the corridors are made one-way, everyone can still get everywhere.
+3. That is refused only when it can't be done, and the refusal names a real bridge or a real group with no way out.
+4. No other choice of directions spreads the incoming edges more evenly.
+5. Nobody is given more edges than the limit.
+6. A limit is refused only when it can't be met, and the refusal names a set of nodes that's forced to take more edges than it allows.
