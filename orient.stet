@@ -3,6 +3,8 @@
 
 pub module
 
+part reachability
+
 // A link between two nodes. A fixed edge has to run from `from` to `to`, and a free one may be
 // given either direction.
 pub data Edge { from: Int, to: Int, is_fixed: Bool }
@@ -10,6 +12,9 @@ pub data Edge { from: Int, to: Int, is_fixed: Bool }
 pub fn Edge.free(a: Int, b: Int) -> Edge { Edge { from: a, to: b, is_fixed: false } }
 
 pub fn Edge.fixed(from: Int, to: Int) -> Edge { Edge { from, to, is_fixed: true } }
+
+// An edge with its direction. An answer has one for each edge, in the order of the edges.
+pub data Arc { from: Int, to: Int }
 
 // Nodes are numbered from 0, and an edge is known by its position in `edges`.
 pub type Graph { pub readonly node_count: Size, pub readonly edges: List<Edge> }
@@ -39,4 +44,27 @@ pub fn Graph.new(node_count: Size, take edges: List<Edge>) -> Graph fails NoSuch
   }
 
   Graph { node_count, edges }
+}
+
+// Returns every edge in the direction that it was written in, which is where a search starts.
+fn Graph.as_written(self) -> List<Arc> { @edges.map(edge => Arc { from: edge.from, to: edge.to }) }
+
+// Returns the nodes that are flagged, in rising order.
+fn members(is_member: [Bool]) -> List<Int> {
+  var nodes = List<Int>()
+  for node, is_flagged in is_member {
+    if is_flagged { nodes.push(node) }
+  }
+
+  nodes
+}
+
+const nodes_in_a_message = 8
+
+// Names a set of nodes for a message. A failure's fields have the whole set.
+fn describe(nodes: [Int]) -> Text {
+  named = nodes.first_items(nodes_in_a_message).map(node => "{node}").join(", ")
+  if nodes.size == 1 { return "node {named}" }
+  if nodes.size <= nodes_in_a_message { return "nodes {named}" }
+  "nodes {named} and {nodes.size - nodes_in_a_message} more"
 }

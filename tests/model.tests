@@ -1,0 +1,78 @@
+// Small graphs, and a slow, plain account of the spec's words. It calls none of the package's
+// logic.
+import orient { Arc, Edge, Graph }
+import random
+
+// Calls `check` with every graph of that many nodes and up to that many edges, in every order.
+pub fn each_graph<E>(node_count: Size, max_edges: Int, check: fn(Graph) fails E) fails E {
+  var choices = List<Edge>()
+  for a in 0..node_count {
+    for b in 0..node_count { choices.extend([Edge.free(a, b), Edge.fixed(a, b)]) }
+  }
+
+  for edge_count in 0..=max_edges {
+    for number in 0..choices.size.pow(edge_count) {
+      edges = List.filled_by(edge_count, i => choices[number / choices.size.pow(i) % choices.size])
+      check(graph_of(node_count, edges))
+    }
+  }
+}
+
+pub fn graph_of(node_count: Size, edges: [Edge]) -> Graph {
+  Graph.new(node_count, copy edges) catch e { panic("{e}") }
+}
+
+pub fn random_graph(edit rng: random.Rng, node_count: Size, edge_count: Size) -> Graph {
+  fixed_in_four = rng.below(4)
+  graph_of(node_count, List.filled_by(edge_count, _ => Edge {
+    from: rng.below(node_count),
+    to: rng.below(node_count),
+    is_fixed: rng.below(4) < fixed_in_four,
+  }))
+}
+
+pub fn all_orientations(graph: Graph) -> List<List<Arc>> {
+  var all: List<List<Arc>> = [[]]
+  for edge in graph.edges {
+    all = all.flat_map(arcs => directions(edge).map(arc => arcs + [arc]))
+  }
+
+  all
+}
+
+fn directions(edge: Edge) -> List<Arc> {
+  forward = Arc { from: edge.from, to: edge.to }
+  if edge.is_fixed { [forward] } else { [forward, Arc { from: edge.to, to: edge.from }] }
+}
+
+pub fn is_orientation(graph: Graph, arcs: [Arc]) -> Bool {
+  arcs.size == graph.edges.size and every i, edge in graph.edges { directions(edge).has(arcs[i]) }
+}
+
+pub fn everyone_gets_everywhere(node_count: Size, arcs: [Arc]) -> Bool {
+  for start in 0..node_count {
+    var reached = Set.of([start]), size_before = 0
+    while reached.size > size_before {
+      size_before = reached.size
+      for arc in arcs {
+        if reached.has(arc.from) { reached.add(arc.to) }
+      }
+    }
+
+    if reached.size < node_count { return false }
+  }
+
+  true
+}
+
+// Whether these are nodes of the graph, at least one, in rising order and with no repeats.
+pub fn is_node_set(graph: Graph, nodes: [Int]) -> Bool {
+  not nodes.is_empty()
+    and nodes.is_sorted()
+    and Set.of(nodes).size == nodes.size
+    and nodes.all(node => 0 <= node < graph.node_count)
+}
+
+pub fn can_leave(edge: Edge, group: [Int]) -> Bool {
+  directions(edge).any(arc => group.has(arc.from) and not group.has(arc.to))
+}
