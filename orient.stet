@@ -3,7 +3,7 @@
 
 pub module
 
-part reachability
+part reachability, proofs/routes
 
 // A link between two nodes. A fixed edge has to run from `from` to `to`, and a free one may be
 // given either direction.
@@ -45,6 +45,34 @@ pub fn Graph.new(node_count: Size, take edges: List<Edge>) -> Graph fails NoSuch
 
   Graph { node_count, edges }
 }
+
+// Whether the arc is a direction that this edge may be given.
+pub spec fn Edge.allows(self, arc: Arc) -> Bool {
+  (arc.from == @from and arc.to == @to) or (not @is_fixed and arc.from == @to and arc.to == @from)
+}
+
+// Whether each edge has exactly one direction, and each fixed edge still has its own.
+pub spec fn Graph.is_orientation(self, arcs: [Arc]) -> Bool {
+  arcs.size == @edges.size and every index, edge in @edges { edge.allows(arcs[index]) }
+}
+
+fn Graph.check_orientation(self, arcs: [Arc]) -> Bool {
+  claim result == @is_orientation(arcs)
+
+  if arcs.size != @edges.size { return false }
+  for index, edge in @edges {
+    arc = arcs[index]
+    is_kept = arc.from == edge.from and arc.to == edge.to
+    is_turned = arc.from == edge.to and arc.to == edge.from
+    if not is_kept and (edge.is_fixed or not is_turned) { return false }
+  }
+
+  true
+}
+
+// The searches in search/ aren't proved. What they find is checked before it's returned, and the
+// claims rest on those checks.
+fn failed_check(what: Str) -> never { panic("a bug in orient: {what} failed its check") }
 
 // Returns every edge in the direction that it was written in, which is where a search starts.
 fn Graph.as_written(self) -> List<Arc> { @edges.map(edge => Arc { from: edge.from, to: edge.to }) }

@@ -3,6 +3,7 @@ part of orient
 
 import ./search/links { Links }
 import ./search/one_way
+import ./search/trail
 
 // Why no choice of directions lets everyone get everywhere. Nodes are listed in rising order.
 pub type Obstacle = bridge(Bridge) | no_way_out(List<Int>)
@@ -23,11 +24,91 @@ Obstacle is Shown {
 // Gives each edge a direction, so that there's a route from every node to every other. It takes
 // time and memory in proportion to the size of the graph.
 pub fn Graph.keep_reachable(self) -> List<Arc> fails Obstacle {
+  claim if succeeds { @is_orientation(result) and @is_all_reachable(result) }
+
   links = Links.new(@node_count, @edges)
   var arcs = @as_written()
   match one_way.search(@node_count, @edges, links, edit arcs) {
-    :oriented => arcs
+    :oriented => {
+      if not @check_orientation(arcs) or not @check_routes(links, arcs) { failed_check("a plan") }
+      arcs
+    }
     :bridge(edge, is_inside) => fail :bridge(Bridge { edge, side: members(is_inside) })
     :no_way_out(is_inside) => fail :no_way_out(members(is_inside))
   }
+}
+
+// The nodes that someone passes through, from first to last.
+pub spec data Route { stops: List<Int> }
+
+pub spec fn has_arc(arcs: [Arc], from: Int, to: Int) -> Bool {
+  any arc in arcs { arc.from == from and arc.to == to }
+}
+
+// Whether the route goes from one node to the other, along arcs and never against one.
+pub spec fn Route.leads(self, arcs: [Arc], from: Int, to: Int) -> Bool {
+  @stops.size > 0
+    and @stops[0] == from
+    and @stops[@stops.size - 1] == to
+    and every i in 1..@stops.size { has_arc(arcs, @stops[i - 1], @stops[i]) }
+}
+
+pub spec fn has_route(arcs: [Arc], from: Int, to: Int) -> Bool {
+  any route: Route { route.leads(arcs, from, to) }
+}
+
+// Whether everyone can get everywhere.
+pub spec fn Graph.is_all_reachable(self, arcs: [Arc]) -> Bool {
+  every from in 0..@node_count {
+    every to in 0..@node_count { has_route(arcs, from, to) }
+  }
+}
+
+// Checks that there's a route from node 0 to each node, and one back.
+fn Graph.check_routes(self, links: Links, arcs: [Arc]) -> Bool {
+  claim if result { @is_all_reachable(arcs) }
+
+  if @node_count == 0 { return true }
+  outward = trail.search(@node_count, links, arcs, 0, :along)
+  if not check_trail(@node_count, arcs, outward, :along) { return false }
+  homeward = trail.search(@node_count, links, arcs, 0, :against)
+  if not check_trail(@node_count, arcs, homeward, :against) { return false }
+  prove every from in 0..@node_count {
+    every to in 0..@node_count { has_route(arcs, from, to) }
+  } by {
+    routes_join(arcs, from, 0, to)
+  }
+
+  true
+}
+
+// Checks that going over those edges in order, starting from node 0, reaches every node.
+fn check_trail(node_count: Size, arcs: [Arc], edges: [Int], heading: trail.Heading) -> Bool {
+  require node_count > 0
+  claim if result {
+    every node in 0..node_count { is_joined(arcs, node, heading is :along) }
+  }
+
+  var is_reached = List.filled(node_count, false)
+  is_reached[0] = true
+  proof empty_route(arcs, 0)
+  for edge in edges {
+    invariant is_reached.size == node_count
+    invariant every node in 0..node_count {
+      if is_reached[node] { is_joined(arcs, node, heading is :along) }
+    }
+
+    arc = arcs[edge]
+    proof one_step(arcs, edge)
+    proof routes_join(arcs, 0, arc.from, arc.to)
+    proof routes_join(arcs, arc.from, arc.to, 0)
+    (near, far) = if heading is :along { (arc.from, arc.to) } else { (arc.to, arc.from) }
+    if is_reached[near] { is_reached[far] = true }
+  }
+
+  not is_reached.has(false)
+}
+
+spec fn is_joined(arcs: [Arc], node: Int, is_outward: Bool) -> Bool {
+  if is_outward { has_route(arcs, 0, node) } else { has_route(arcs, node, 0) }
 }

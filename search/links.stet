@@ -49,6 +49,8 @@ fn Links.runs(self, node: Int, first: Int, last: Int) -> [Link] {
   @links[@starts[run_of(node, first)]..@starts[run_of(node, last) + 1]]
 }
 
+pub fn Links.all(self, node: Int) -> [Link] { @runs(node, fixed_out, fixed_in) }
+
 // The edges by which someone could leave the node.
 pub fn Links.exits(self, node: Int) -> [Link] { @runs(node, fixed_out, free) }
 
