@@ -77,10 +77,29 @@ fn failed_check(what: Str) -> never { panic("a bug in orient: {what} failed its 
 // Returns every edge in the direction that it was written in, which is where a search starts.
 fn Graph.as_written(self) -> List<Arc> { @edges.map(edge => Arc { from: edge.from, to: edge.to }) }
 
-// Returns the nodes that are flagged, in rising order.
+// Whether these are nodes of the graph, at least one, in rising order and with no repeats.
+pub spec fn Graph.is_node_set(self, nodes: [Int]) -> Bool {
+  nodes.size > 0 and is_rising(nodes) and every node in nodes { 0 <= node < @node_count }
+}
+
+pub spec fn is_rising(nodes: [Int]) -> Bool {
+  every i in 0..nodes.size {
+    every j in 0..i { nodes[j] < nodes[i] }
+  }
+}
+
+// Returns the nodes that are flagged.
 fn members(is_member: [Bool]) -> List<Int> {
+  claim is_rising(result)
+  claim every node in result { 0 <= node < is_member.size and is_member[node] }
+  claim every node in 0..is_member.size { result.has(node) == is_member[node] }
+
   var nodes = List<Int>()
   for node, is_flagged in is_member {
+    invariant is_rising(nodes)
+    invariant every member in nodes { 0 <= member < node and is_member[member] }
+    invariant every earlier in 0..node { nodes.has(earlier) == is_member[earlier] }
+
     if is_flagged { nodes.push(node) }
   }
 

@@ -25,6 +25,11 @@ Obstacle is Shown {
 // time and memory in proportion to the size of the graph.
 pub fn Graph.keep_reachable(self) -> List<Arc> fails Obstacle {
   claim if succeeds { @is_orientation(result) and @is_all_reachable(result) }
+  claim if fails :bridge(bridge) { @is_bridge(bridge) }
+  claim if fails :no_way_out(group) { @has_no_way_out(group) }
+
+  // Nobody is turned away who could have been given a plan.
+  claim if fails { @is_hopeless() }
 
   links = Links.new(@node_count, @edges)
   var arcs = @as_written()
@@ -33,8 +38,16 @@ pub fn Graph.keep_reachable(self) -> List<Arc> fails Obstacle {
       if not @check_orientation(arcs) or not @check_routes(links, arcs) { failed_check("a plan") }
       arcs
     }
-    :bridge(edge, is_inside) => fail :bridge(Bridge { edge, side: members(is_inside) })
-    :no_way_out(is_inside) => fail :no_way_out(members(is_inside))
+    :bridge(edge, is_inside) => {
+      bridge = @checked_bridge(edge, is_inside) else failed_check("a bridge")
+      proof bridge_is_hopeless(self, bridge)
+      fail :bridge(bridge)
+    }
+    :no_way_out(is_inside) => {
+      group = @checked_group(is_inside) else failed_check("a group with no way out")
+      proof group_is_hopeless(self, group)
+      fail :no_way_out(group)
+    }
   }
 }
 
@@ -62,6 +75,58 @@ pub spec fn Graph.is_all_reachable(self, arcs: [Arc]) -> Bool {
   every from in 0..@node_count {
     every to in 0..@node_count { has_route(arcs, from, to) }
   }
+}
+
+// Whether every choice of directions leaves someone unable to get somewhere.
+pub spec fn Graph.is_hopeless(self) -> Bool {
+  every arcs: List<Arc> {
+    if @is_orientation(arcs) { not @is_all_reachable(arcs) }
+  }
+}
+
+// Whether the edge is free, and is the only one with just one end in `side`.
+pub spec fn Graph.is_bridge(self, bridge: Bridge) -> Bool {
+  @is_node_set(bridge.side)
+    and 0 <= bridge.edge < @edges.size
+    and not @edges[bridge.edge].is_fixed
+    and every index, edge in @edges {
+      (bridge.side.has(edge.from) != bridge.side.has(edge.to)) == (index == bridge.edge)
+    }
+}
+
+// Whether some node is outside the group, and every edge between the group and the rest is fixed to
+// point in.
+pub spec fn Graph.has_no_way_out(self, group: [Int]) -> Bool {
+  @is_node_set(group)
+    and (any node in 0..@node_count { not group.has(node) })
+    and every edge in @edges {
+      if group.has(edge.from) != group.has(edge.to) { edge.is_fixed and group.has(edge.to) }
+    }
+}
+
+fn Graph.checked_bridge(self, bridge_edge: Int, is_inside: [Bool]) -> Bridge? {
+  claim if result is some(bridge) { @is_bridge(bridge) }
+
+  if is_inside.size != @node_count { return none }
+  if (try @edges.get(bridge_edge)).is_fixed { return none }
+  for index, edge in @edges {
+    if (is_inside[edge.from] != is_inside[edge.to]) != (index == bridge_edge) { return none }
+  }
+
+  Bridge { edge: bridge_edge, side: members(is_inside) }
+}
+
+fn Graph.checked_group(self, is_inside: [Bool]) -> List<Int>? {
+  claim if result is some(group) { @has_no_way_out(group) }
+
+  if is_inside.size != @node_count { return none }
+  if not is_inside.has(true) or not is_inside.has(false) { return none }
+  for edge in @edges {
+    if is_inside[edge.from] and not is_inside[edge.to] { return none }
+    if is_inside[edge.to] and not is_inside[edge.from] and not edge.is_fixed { return none }
+  }
+
+  members(is_inside)
 }
 
 // Checks that there's a route from node 0 to each node, and one back.

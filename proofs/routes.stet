@@ -29,3 +29,55 @@ proof fn routes_join(arcs: [Arc], from: Int, via: Int, to: Int) {
     route_shows(arcs, Route { stops: first.stops + second.stops[1..] }, from, to)
   }
 }
+
+// If no arc crosses from one side of a group to the other, then no route does.
+proof fn no_route_crosses(arcs: [Arc], group: [Int], from: Int, to: Int) {
+  require group.has(from) != group.has(to)
+  require every arc in arcs {
+    if group.has(arc.from) == group.has(from) { group.has(arc.to) == group.has(from) }
+  }
+
+  claim not has_route(arcs, from, to)
+
+  prove every route: Route {
+    if route.leads(arcs, from, to) { group.has(to) == group.has(from) }
+  } by {
+    route_stays(arcs, group, route, from, to, route.stops.size - 1)
+  }
+}
+
+proof fn route_stays(arcs: [Arc], group: [Int], route: Route, from: Int, to: Int, stop: Int) {
+  require route.leads(arcs, from, to), 0 <= stop < route.stops.size
+  require every arc in arcs {
+    if group.has(arc.from) == group.has(from) { group.has(arc.to) == group.has(from) }
+  }
+
+  decreases stop
+  claim group.has(route.stops[stop]) == group.has(from)
+
+  if stop > 0 { route_stays(arcs, group, route, from, to, stop - 1) }
+}
+
+// Whoever crosses a bridge can't come back.
+proof fn bridge_is_hopeless(graph: Graph, bridge: Bridge) {
+  require graph.is_bridge(bridge)
+  claim graph.is_hopeless()
+
+  prove every arcs: List<Arc> {
+    if graph.is_orientation(arcs) { not graph.is_all_reachable(arcs) }
+  } by {
+    no_route_crosses(arcs, bridge.side, arcs[bridge.edge].to, arcs[bridge.edge].from)
+  }
+}
+
+proof fn group_is_hopeless(graph: Graph, group: [Int]) {
+  require graph.has_no_way_out(group)
+  claim graph.is_hopeless()
+
+  outsider = range_list(0, graph.node_count).first_where(node => not group.has(node)) else return
+  prove every arcs: List<Arc> {
+    if graph.is_orientation(arcs) { not graph.is_all_reachable(arcs) }
+  } by {
+    no_route_crosses(arcs, group, group[0], outsider)
+  }
+}
