@@ -3,7 +3,9 @@
 
 pub module
 
-part reachability, proofs/routes
+part reachability, loads, proofs/routes
+
+import ./search/links { Links }
 
 // A link between two nodes. A fixed edge has to run from `from` to `to`, and a free one may be
 // given either direction.

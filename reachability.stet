@@ -1,7 +1,6 @@
 // The first goal: everyone can still get everywhere.
 part of orient
 
-import ./search/links { Links }
 import ./search/one_way
 import ./search/trail
 

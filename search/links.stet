@@ -51,6 +51,8 @@ fn Links.runs(self, node: Int, first: Int, last: Int) -> [Link] {
 
 pub fn Links.all(self, node: Int) -> [Link] { @runs(node, fixed_out, fixed_in) }
 
+pub fn Links.free(self, node: Int) -> [Link] { @runs(node, free, free) }
+
 // The edges by which someone could leave the node.
 pub fn Links.exits(self, node: Int) -> [Link] { @runs(node, fixed_out, free) }
 

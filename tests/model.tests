@@ -76,3 +76,32 @@ pub fn is_node_set(graph: Graph, nodes: [Int]) -> Bool {
 pub fn can_leave(edge: Edge, group: [Int]) -> Bool {
   directions(edge).any(arc => group.has(arc.from) and not group.has(arc.to))
 }
+
+pub fn loads_of(node_count: Size, arcs: [Arc]) -> List<Int> {
+  List.filled_by(node_count, node => arcs.count(arc => arc.to == node))
+}
+
+pub fn busiest_first(loads: [Int]) -> List<Int> { loads.sorted().reversed() }
+
+// The loads of the most even orientation, from the busiest node's down.
+pub fn most_even_loads(graph: Graph) -> List<Int> {
+  all_orientations(graph).map(arcs => busiest_first(loads_of(graph.node_count, arcs))).min()
+    else panic("every graph has an orientation")
+}
+
+// Whether reversing some path of free edges would move load to a node that has at least two fewer.
+pub fn can_be_improved(graph: Graph, arcs: [Arc]) -> Bool {
+  loads = loads_of(graph.node_count, arcs)
+
+  // The heaviest load that each node could take some of.
+  var heaviest = copy loads
+  for _ in 0..graph.node_count {
+    for i, arc in arcs {
+      if not graph.edges[i].is_fixed {
+        heaviest[arc.from] = max(heaviest[arc.from], heaviest[arc.to])
+      }
+    }
+  }
+
+  any node in 0..graph.node_count { heaviest[node] >= loads[node] + 2 }
+}
