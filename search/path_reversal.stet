@@ -15,15 +15,31 @@ import ./links { Link, Links }
 const not_in_group = -2
 const unreached = -1
 
+// A round searches from the nodes that are above the target, or from those that are below it. The
+// two are mirror images, and the nodes that it starts from are its *roots*.
+type Side = givers | takers
+
+// The change that a root's load needs, one unit at a time.
+fn Side.step(self) -> Int {
+  if self is :givers { -1 } else { 1 }
+}
+
+// How many units a node has to pass on (or take) to meet the target. It's positive for a root, and
+// negative for a node that a root can trade with.
+fn Side.need(self, load: Int, target: Int) -> Int { @step() * (target - load) }
+
+// Whether turning the arc would move load the right way, if `near` is its end that's nearer a root.
+fn Side.can_turn(self, arc: Arc, near: Int) -> Bool { (arc.to == near) == (self is :givers) }
+
 type Balancer {
   links: read Links,
   arcs: List<Arc>,
   loads: List<Int>,
-  // How far each node is from the nearest node that's above the target.
+  // How far each node is from the nearest root.
   distances: List<Int>,
   // How many of each node's free links have been found useless in this round.
   links_tried: List<Int>,
-  // Scratch space for `relieve`.
+  // Scratch space for `trade`.
   path: List<Link> = [],
 }
 
@@ -72,35 +88,51 @@ fn Balancer.load_range(self, group: [Int]) -> (Int, Int) {
 // at least `target`. The light part holds every free edge between them.
 fn Balancer.split(edit self, group: [Int], target: Int) -> (List<Int>, List<Int>) {
   for node in group { @distances[node] = unreached }
-  var reached = copy group
 
   // As in Dinic's algorithm, each round uses up the shortest paths, so the next one's are longer.
+  // The sides take turns, since one root can be the nearest to everything, and a round from that
+  // side then moves almost nothing.
+  var side = Side.givers, reached = List<Int>()
   loop {
-    reached.retain(node => @loads[node] > target)
-    @measure_distances(edit reached)
-    if reached.all(node => @loads[node] >= target) { break }
+    @measure_distances(group, side, target, edit reached)
+    if reached.all(node => side.need(@loads[node], target) >= 0) { break }
     for node in reached {
-      while @loads[node] < target and @relieve(node, target) {}
+      while side.need(@loads[node], target) < 0 and @trade(node, side, target) {}
     }
 
     for node in reached { @distances[node] = unreached }
+    side = if side is :givers { :takers } else { :givers }
   }
 
-  light = group.filter(node => @distances[node] == unreached)
-  heavy = group.filter(node => @distances[node] != unreached)
+  unreachable = group.filter(node => @distances[node] == unreached)
+  reachable = group.filter(node => @distances[node] != unreached)
   for node in group { @distances[node] = not_in_group }
-  (light, heavy)
+  if side is :givers { (unreachable, reachable) } else { (reachable, unreachable) }
 }
 
-// Adds to `reached` each node of the group that its nodes can pass load to, nearest first.
-fn Balancer.measure_distances(edit self, edit reached: List<Int>) {
-  for node in reached { @distances[node] = 0 }
+// Sets `reached` to the roots, and then each node of the group that a path joins to one, nearest
+// first.
+fn Balancer.measure_distances(
+  edit self,
+  group: [Int],
+  side: Side,
+  target: Int,
+  edit reached: List<Int>,
+) {
+  reached.clear()
+  for node in group {
+    if side.need(@loads[node], target) > 0 {
+      @distances[node] = 0
+      reached.push(node)
+    }
+  }
+
   var next = 0
   while reached.get(next) is some(node) {
     next += 1
     @links_tried[node] = 0
     for link in @links.free(node) {
-      if @distances[link.neighbor] == unreached and @arcs[link.edge].to == node {
+      if @distances[link.neighbor] == unreached and side.can_turn(@arcs[link.edge], node) {
         @distances[link.neighbor] = @distances[node] + 1
         reached.push(link.neighbor)
       }
@@ -108,12 +140,12 @@ fn Balancer.measure_distances(edit self, edit reached: List<Int>) {
   }
 }
 
-// Moves one unit of load to `taker` along a shortest path from a node that's above the target.
-// Returns false if this round has no such path left.
-fn Balancer.relieve(edit self, taker: Int, target: Int) -> Bool {
-  var node = taker
-  while @loads[node] <= target {
-    if @next_giver(node) is some(link) {
+// Reverses a shortest path between `partner` and a root, which brings both one unit nearer to the
+// target. Returns false if this round has no such path left.
+fn Balancer.trade(edit self, partner: Int, side: Side, target: Int) -> Bool {
+  var node = partner
+  while side.need(@loads[node], target) <= 0 {
+    if @link_toward_root(node, side) is some(link) {
       @path.push(Link { neighbor: node, edge: link.edge })
       node = link.neighbor
     } else {
@@ -124,23 +156,24 @@ fn Balancer.relieve(edit self, taker: Int, target: Int) -> Bool {
     }
   }
 
-  @loads[node] -= 1
   while @path.pop() is some(link) {
-    @arcs[link.edge] = Arc { from: node, to: link.neighbor }
-    node = link.neighbor
+    arc = @arcs[link.edge]
+    @arcs[link.edge] = Arc { from: arc.to, to: arc.from }
   }
 
-  @loads[taker] += 1
+  @loads[node] += side.step()
+  @loads[partner] -= side.step()
   true
 }
 
-// Finds an edge that could be passed to `node` by a neighbor that's one step nearer to a source.
-fn Balancer.next_giver(edit self, node: Int) -> Link? {
+// Finds an edge that can be turned, to a neighbor that's one step nearer to a root.
+fn Balancer.link_toward_root(edit self, node: Int, side: Side) -> Link? {
   distance = @distances[node]
   if distance <= 0 { return none }
   loop {
     link = try @links.free(node).get(@links_tried[node])
-    if @distances[link.neighbor] == distance - 1 and @arcs[link.edge].from == node { return link }
+    is_nearer = @distances[link.neighbor] == distance - 1
+    if is_nearer and side.can_turn(@arcs[link.edge], link.neighbor) { return link }
     @links_tried[node] += 1
   }
 }
