@@ -3,7 +3,7 @@
 
 pub module
 
-part reachability, loads, proofs/routes
+part reachability, loads, proofs/routes, proofs/counting
 
 import ./search/links { Links }
 
