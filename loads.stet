@@ -7,6 +7,19 @@ import ./search/path_reversal
 // An arc for each edge, and the load of each node.
 pub data Spread { arcs: List<Arc>, loads: List<Int> }
 
+// Why a limit can't be met: these nodes have to take `forced` edges between them, which is more
+// than `limit` each. Those are the edges with both ends among them, and the fixed edges that point
+// in. The nodes are listed in rising order.
+pub data Overload { nodes: List<Int>, forced: Int, limit: Int }
+
+Overload is Shown {
+  fn text(self) -> Text {
+    edges = @forced.with_noun("edge")
+    room = (@limit * @nodes.size).with_commas()
+    "{describe(@nodes)} must take {edges}, but a limit of {@limit} each allows {room}"
+  }
+}
+
 // Gives each edge a direction, so that the busiest node's load is as low as it can be, then the
 // next busiest's, and so on. If the edges are that even as they're written, none is turned.
 pub fn Graph.spread_load(self) -> Spread {
@@ -27,6 +40,31 @@ pub fn Graph.spread_load(self) -> Spread {
   proof levels_show_evenness(self, arcs, levels)
   Spread { arcs, loads }
 }
+
+// Returns what `spread_load` does, unless some node's load has to be above the limit.
+pub fn Graph.spread_load_within(self, limit: Size) -> Spread fails Overload {
+  claim if succeeds { @is_even_spread(result) }
+  claim if succeeds {
+    every node in 0..@node_count { load(result.arcs, node) <= limit }
+  }
+
+  claim if fails Overload(overload) { overload.limit == limit and @is_overload(overload) }
+
+  // Nobody is turned away whose limit could have been met.
+  claim fails == @must_exceed(limit)
+
+  spread = @spread_load()
+  busiest = spread.loads.find_max_by(amount => amount) else return spread
+  if spread.loads[busiest] <= limit { return spread }
+
+  // The nodes that the busiest could pass load to are all within one of it, or it would have. And
+  // they hold no edge that they could pass to anyone else.
+  links = Links.new(@node_count, @edges)
+  crowd = trail.search(@node_count, links, spread.arcs, busiest, :against, edge => @is_free(edge))
+  fail @checked_overload(crowd.is_reached, limit) else failed_check("an overload")
+}
+
+fn Graph.is_free(self, edge: Int) -> Bool { not @edges[edge].is_fixed }
 
 pub spec fn load(arcs: [Arc], node: Int) -> Int { arcs.count(arc => arc.to == node) }
 
@@ -56,6 +94,40 @@ pub spec fn Graph.must_exceed(self, limit: Int) -> Bool {
       any node in 0..@node_count { load(arcs, node) > limit }
     }
   }
+}
+
+// Whether the edge ends up at one of these nodes, whichever of its directions it's given.
+pub spec fn Edge.is_forced_on(self, nodes: [Int]) -> Bool {
+  nodes.has(@to) and (@is_fixed or nodes.has(@from))
+}
+
+pub spec fn Graph.is_overload(self, overload: Overload) -> Bool {
+  @is_node_set(overload.nodes)
+    and overload.forced == @edges.count(edge => edge.is_forced_on(overload.nodes))
+    and overload.forced > overload.limit * overload.nodes.size
+}
+
+// However the edges are directed, an overload's nodes get at least as many as it says.
+pub proof fn Graph.overload_is_forced(self, overload: Overload, arcs: [Arc]) {
+  require @is_overload(overload), @is_orientation(arcs)
+  claim arcs.count(arc => overload.nodes.has(arc.to)) >= overload.forced
+
+  pointwise_count(
+    @edges,
+    arcs,
+    edge => edge.is_forced_on(overload.nodes),
+    arc => overload.nodes.has(arc.to),
+  )
+}
+
+fn Graph.checked_overload(self, is_inside: [Bool], limit: Size) -> Overload? {
+  claim if result is some(overload) { overload.limit == limit and @is_overload(overload) }
+
+  if is_inside.size != @node_count { return none }
+  nodes = members(is_inside)
+  forced = @edges.count(edge => is_inside[edge.to] and (edge.is_fixed or is_inside[edge.from]))
+  if forced <= limit * nodes.size { return none }
+  Overload { nodes, forced, limit }
 }
 
 fn count_loads(node_count: Size, arcs: [Arc]) -> List<Int> {

@@ -6,6 +6,7 @@ pub module
 part reachability, loads, proofs/routes, proofs/counting
 
 import ./search/links { Links }
+import ./search/trail
 
 // A link between two nodes. A fixed edge has to run from `from` to `to`, and a free one may be
 // given either direction.

@@ -2,7 +2,6 @@
 part of orient
 
 import ./search/one_way
-import ./search/trail
 
 // Why no choice of directions lets everyone get everywhere. Nodes are listed in rising order.
 pub type Obstacle = bridge(Bridge) | no_way_out(List<Int>)
@@ -133,9 +132,9 @@ fn Graph.check_routes(self, links: Links, arcs: [Arc]) -> Bool {
   claim if result { @is_all_reachable(arcs) }
 
   if @node_count == 0 { return true }
-  outward = trail.search(@node_count, links, arcs, 0, :along)
+  outward = trail.search(@node_count, links, arcs, 0, :along, _ => true).edges
   if not check_trail(@node_count, arcs, outward, :along) { return false }
-  homeward = trail.search(@node_count, links, arcs, 0, :against)
+  homeward = trail.search(@node_count, links, arcs, 0, :against, _ => true).edges
   if not check_trail(@node_count, arcs, homeward, :against) { return false }
   prove every from in 0..@node_count {
     every to in 0..@node_count { has_route(arcs, from, to) }

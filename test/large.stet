@@ -7,6 +7,7 @@ const default_edge_count = 200_000
 
 type Shape = ring | random | grid | hubs | skewed | clique | comb | corridor | tails | stairs
 
+// `busiest` is the lowest possible top load, where that's known.
 data Sample { graph: Graph, can_reach_all: Bool, busiest: Int? = none }
 
 fn graph_of(take edges: List<Edge>) -> Graph {
@@ -134,6 +135,11 @@ fn can_reach_all(graph: Graph) -> Bool {
   true
 }
 
+fn can_meet(graph: Graph, limit: Size) -> Bool {
+  _ = graph.spread_load_within(limit) catch _ { return false }
+  true
+}
+
 fn main() -> u8 {
   size = match Env.args() {
     [] => default_edge_count
@@ -147,13 +153,17 @@ fn main() -> u8 {
     start = Clock.monotonic()
     is_reachable = can_reach_all(graph)
     middle = Clock.monotonic()
-    busiest = graph.spread_load().loads.max() else 0
+    busiest = graph.spread_load().loads.max() else panic("every sample has nodes")
     end = Clock.monotonic()
-    Console.print(
-      "{shape.name}: {graph.edges.size} edges, reachability in {(middle - start).ms()} ms, a top load of {busiest} in {(end - middle).ms()} ms"
-    )
-    if is_reachable != expected.can_reach_all or busiest != (expected.busiest else busiest) {
-      Log.line("the answer for {shape.name} is wrong")
+    times = "reachability in {(middle - start).ms()} ms, loads in {(end - middle).ms()} ms"
+    Console.print("{shape.name}: {graph.edges.size} edges, {times}")
+
+    is_right = is_reachable == expected.can_reach_all
+      and (expected.busiest is none or expected.busiest == busiest)
+      and can_meet(graph, busiest)
+      and not can_meet(graph, busiest - 1)
+    if not is_right {
+      Log.line("an answer for {shape.name} is wrong")
       return 1
     }
   }

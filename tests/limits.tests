@@ -1,0 +1,68 @@
+import orient { Edge, Graph, Overload }
+import random
+import ./model { graph_of }
+
+fn overload_of(graph: Graph, limit: Size) -> Overload? {
+  _ = graph.spread_load_within(limit) catch overload { return overload }
+  none
+}
+
+test "a limit that can just be met is met" {
+  graph = graph_of(3, List.filled(4, Edge.free(0, 1)) + [Edge.free(2, 1)])
+  expect graph.spread_load_within(2).loads == [2, 2, 1]
+}
+
+test "a generous limit is no excuse for unfairness" {
+  expect graph_of(2, List.filled(4, Edge.free(0, 1))).spread_load_within(each(4, 1 << 56)).loads
+    == [2, 2]
+}
+
+test "a refusal names the nodes that are short of room, and not those that are only full" {
+  edges = List.filled(3, Edge.free(1, 2)) + [Edge.free(0, 1), Edge.free(3, 3)]
+  expect overload_of(graph_of(4, edges), 1) == Overload { nodes: [1, 2], forced: 3, limit: 1 }
+}
+
+test "fixed edges count against the node that they point to" {
+  graph = graph_of(3, [Edge.fixed(0, 2), Edge.fixed(1, 2)])
+  expect overload_of(graph, 1) == Overload { nodes: [2], forced: 2, limit: 1 }
+}
+
+test "a limit of 0 is met only where there are no edges" {
+  expect graph_of(each(0, 2), []).spread_load_within(0).arcs.is_empty()
+  expect overload_of(graph_of(2, [Edge.free(0, 1)]), 0)
+    == Overload { nodes: [0, 1], forced: 1, limit: 0 }
+}
+
+expect "{Overload { nodes: [1, 2], forced: 3, limit: 1 }}"
+  == "nodes 1, 2 must take 3 edges, but a limit of 1 each allows 2"
+
+fn check_against_every_orientation(graph: Graph) {
+  orientations = model.all_orientations(graph)
+  lowest = model.most_even_loads(graph)[0]
+  expect graph.spread_load_within(lowest) == graph.spread_load()
+  for limit in 0..lowest {
+    overload = overload_of(graph, limit) else panic("a limit of {limit} wasn't refused")
+    expect model.is_node_set(graph, overload.nodes) and overload.limit == limit
+    expect overload.forced > limit * overload.nodes.size
+    expect orientations.map(arcs => arcs.count(arc => overload.nodes.has(arc.to))).min()
+      == overload.forced
+  }
+}
+
+test "every graph of three nodes and up to four edges" {
+  model.each_graph(3, 4, graph => check_against_every_orientation(graph))
+}
+
+test "small random graphs are refused just the limits that no orientation meets" (seed: u32) {
+  var rng = random.new(seed)
+  check_against_every_orientation(model.random_graph(edit rng, 1 + rng.below(6), rng.below(11)))
+}
+
+test "in larger random graphs, one less than the top load is refused" (seed: u32) {
+  var rng = random.new(seed)
+  node_count = 1 + rng.below(60)
+  graph = model.random_graph(edit rng, node_count, 1 + rng.below(6 * node_count))
+  limit = model.busiest_first(graph.spread_load().loads)[0] - 1
+  overload = overload_of(graph, limit) else panic("a limit of {limit} wasn't refused")
+  expect model.is_node_set(graph, overload.nodes) and overload.forced > limit * overload.nodes.size
+}
