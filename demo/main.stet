@@ -1,0 +1,67 @@
+// Makes a museum's corridors one-way, and shares out a household's chores. The package knows nodes
+// and edges by number, so the names are kept in lists here.
+import orient { Edge, Graph }
+
+const rooms: List<Text> = ["lobby", "fossils", "gems", "cafe", "shop"]
+
+fn names_of(nodes: [Int], names: [Text]) -> Text { nodes.map(node => names[node]).join(", ") }
+
+fn plan_corridors(corridors: List<Edge>) {
+  museum = Graph.new(rooms.size, corridors)
+  arcs = museum.keep_reachable() catch obstacle {
+    match obstacle {
+      :bridge(bridge) => {
+        ends = names_of([corridors[bridge.edge].from, corridors[bridge.edge].to], rooms)
+        Console.print("  The corridor ({ends}) is the only link to: {names_of(bridge.side, rooms)}")
+      }
+      :no_way_out(group) => Console.print("  There's no way out of: {names_of(group, rooms)}")
+    }
+
+    return
+  }
+
+  for arc in arcs { Console.print("  {rooms[arc.from]} -> {rooms[arc.to]}") }
+}
+
+const people: List<Text> = ["Ann", "Bo", "Cy"]
+
+// A chore goes to the person that its arc points to.
+data Chore { name: Text, between: Edge }
+
+fn share_chores(chores: [Chore], limit: Size) {
+  household = Graph.new(people.size, chores.map(chore => chore.between))
+  spread = household.spread_load_within(limit) catch overload {
+    Console.print("  {overload.forced} chores can only go to: {names_of(overload.nodes, people)}")
+    return
+  }
+
+  for index, arc in spread.arcs { Console.print("  {chores[index].name}: {people[arc.to]}") }
+}
+
+fn main() {
+  // An escalator runs from the gems up to the fossils.
+  corridors: List<Edge> = [
+    Edge.free(0, 1),
+    Edge.fixed(2, 1),
+    Edge.free(2, 3),
+    Edge.free(3, 0),
+    Edge.free(3, 4),
+  ]
+  Console.print("The museum as it is:")
+  plan_corridors(corridors)
+  Console.print("With a door from the shop to the lobby:")
+  plan_corridors(corridors + [Edge.free(4, 0)])
+
+  chores = [
+    Chore { name: "dishes", between: Edge.free(0, 1) },
+    Chore { name: "laundry", between: Edge.free(0, 1) },
+    Chore { name: "cooking", between: Edge.fixed(0, 1) },  // Bo has already agreed to cook.
+    Chore { name: "shopping", between: Edge.free(2, 1) },
+    Chore { name: "bins", between: Edge.free(2, 0) },
+  ]
+
+  for limit in 1..=2 {
+    Console.print("At most {limit.with_noun("chore")} each:")
+    share_chores(chores, limit)
+  }
+}

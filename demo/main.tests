@@ -1,0 +1,28 @@
+import system { FakeLog, FakeStdout }
+
+const expected = """
+  The museum as it is:
+    The corridor (cafe, shop) is the only link to: shop
+  With a door from the shop to the lobby:
+    fossils -> lobby
+    gems -> fossils
+    cafe -> gems
+    lobby -> cafe
+    cafe -> shop
+    shop -> lobby
+  At most 1 chore each:
+    5 chores can only go to: Ann, Bo, Cy
+  At most 2 chores each:
+    dishes: Ann
+    laundry: Bo
+    cooking: Bo
+    shopping: Cy
+    bins: Ann
+  """
+
+test "the demo shows a refusal and an answer for each goal" {
+  var stdout = FakeStdout.new()
+  code = with Console = edit stdout, Log = FakeLog.new() { main() }
+  expect code == 0
+  expect stdout.out.utf8_lossy() == "{expected}\n"
+}
