@@ -111,13 +111,6 @@ pub spec fn Graph.is_overload(self, overload: Overload) -> Bool {
 pub proof fn Graph.overload_is_forced(self, overload: Overload, arcs: [Arc]) {
   require @is_overload(overload), @is_orientation(arcs)
   claim arcs.count(arc => overload.nodes.has(arc.to)) >= overload.forced
-
-  pointwise_count(
-    @edges,
-    arcs,
-    edge => edge.is_forced_on(overload.nodes),
-    arc => overload.nodes.has(arc.to),
-  )
 }
 
 fn Graph.checked_overload(self, is_inside: [Bool], limit: Size) -> Overload? {
@@ -135,12 +128,7 @@ fn count_loads(node_count: Size, arcs: [Arc]) -> List<Int> {
   claim every node in 0..node_count { result[node] == load(arcs, node) }
 
   var loads = List.filled(node_count, 0)
-  for index, arc in arcs {
-    invariant loads.size == node_count
-    invariant every node in 0..node_count { loads[node] == load(arcs[..index], node) }
-
-    loads[arc.to] += 1
-  }
+  for arc in arcs { loads[arc.to] += 1 }
 
   loads
 }

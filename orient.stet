@@ -99,10 +99,6 @@ fn members(is_member: [Bool]) -> List<Int> {
 
   var nodes = List<Int>()
   for node, is_flagged in is_member {
-    invariant is_rising(nodes)
-    invariant every member in nodes { 0 <= member < node and is_member[member] }
-    invariant every earlier in 0..node { nodes.has(earlier) == is_member[earlier] }
-
     if is_flagged { nodes.push(node) }
   }
 

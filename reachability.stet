@@ -156,14 +156,17 @@ fn check_trail(node_count: Size, arcs: [Arc], edges: [Int], heading: trail.Headi
   is_reached[0] = true
   proof empty_route(arcs, 0)
   for edge in edges {
-    invariant is_reached.size == node_count
     invariant every node in 0..node_count {
       if is_reached[node] { is_joined(arcs, node, heading is :along) }
     }
 
     arc = arcs[edge]
     proof one_step(arcs, edge)
+
+    // Going outward, the arc is added to the end of a route from node 0.
     proof routes_join(arcs, 0, arc.from, arc.to)
+
+    // Going home, it's added to the start of a route to node 0.
     proof routes_join(arcs, arc.from, arc.to, 0)
     (near, far) = if heading is :along { (arc.from, arc.to) } else { (arc.to, arc.from) }
     if is_reached[near] { is_reached[far] = true }

@@ -39,12 +39,6 @@ proof fn least_excess(graph: Graph, arcs: [Arc], levels: [Int], other: [Arc], ma
   claim graph.excess(arcs, mark) <= graph.excess(other, mark)
 
   excess_follows_high_load(arcs, levels, other, mark, graph.node_count)
-  pointwise_count(
-    arcs,
-    other,
-    arc => arc.to < graph.node_count and is_high(levels, mark, arc.to),
-    arc => arc.to < graph.node_count and is_high(levels, mark, arc.to),
-  )
 }
 
 proof fn excess_follows_high_load(arcs: [Arc], levels: [Int], other: [Arc], mark: Int, end: Int) {
@@ -56,7 +50,11 @@ proof fn excess_follows_high_load(arcs: [Arc], levels: [Int], other: [Arc], mark
 
   if end == 0 { return }
   excess_follows_high_load(arcs, levels, other, mark, end - 1)
+
+  // The last node adds to the high load only if it's high.
   high_load_step(arcs, levels, mark, end - 1)
+
+  // The same goes for the other directions.
   high_load_step(other, levels, mark, end - 1)
 }
 
@@ -66,29 +64,10 @@ proof fn high_load_step(arcs: [Arc], levels: [Int], mark: Int, node: Int) {
       + if is_high(levels, mark, node) { load(arcs, node) } else { 0 }
 }
 
-proof fn pointwise_count<A: Exact, B: Exact>(xs: [A], ys: [B], f: fn(A) -> Bool, g: fn(B) -> Bool) {
-  require xs.size == ys.size,
-    every i in 0..xs.size {
-      if f(xs[i]) { g(ys[i]) }
-    }
-
-  decreases xs.size
-  claim xs.count(f) <= ys.count(g)
-
-  if xs.size > 0 { pointwise_count(xs[..xs.size - 1], ys[..ys.size - 1], f, g) }
-}
-
 // If the most even spread has a load above the limit, then every spread does.
 proof fn even_spread_is_lowest(graph: Graph, spread: Spread, limit: Int) {
   require graph.is_even_spread(spread), any busy in spread.loads { busy > limit }
   claim graph.must_exceed(limit)
 
   prove graph.excess(spread.arcs, limit) > 0
-  prove every other: List<Arc> {
-    if graph.is_orientation(other) {
-      any node in 0..graph.node_count { load(other, node) > limit }
-    }
-  } by {
-    prove graph.excess(other, limit) > 0
-  }
 }

@@ -38,24 +38,6 @@ proof fn no_route_crosses(arcs: [Arc], group: [Int], from: Int, to: Int) {
   }
 
   claim not has_route(arcs, from, to)
-
-  prove every route: Route {
-    if route.leads(arcs, from, to) { group.has(to) == group.has(from) }
-  } by {
-    route_stays(arcs, group, route, from, to, route.stops.size - 1)
-  }
-}
-
-proof fn route_stays(arcs: [Arc], group: [Int], route: Route, from: Int, to: Int, stop: Int) {
-  require route.leads(arcs, from, to), 0 <= stop < route.stops.size
-  require every arc in arcs {
-    if group.has(arc.from) == group.has(from) { group.has(arc.to) == group.has(from) }
-  }
-
-  decreases stop
-  claim group.has(route.stops[stop]) == group.has(from)
-
-  if stop > 0 { route_stays(arcs, group, route, from, to, stop - 1) }
 }
 
 // Whoever crosses a bridge can't come back.
