@@ -1,2 +1,65 @@
 # orient
-A Stet package that turns two-way links into one-way links. SPEC.md says what it's for.
+A Stet package that turns two-way links into one-way links. You pass a graph in which some directions may be fixed already, and pick a goal: everyone can still get everywhere, or the incoming edges are spread evenly. You get a direction for each edge, or the thing that stands in the way.
+
+## Start here
+Add this folder to your project with `stet add PATH/TO/orient local/orient`. Nodes are numbered from 0, and an edge is known by its position in your list.
+
+```stet
+import local/orient { Edge, Graph }
+
+fn main() {
+  // Three rooms in a ring. The corridor from room 2 to room 1 is one-way already.
+  rooms = Graph.new(3, [Edge.free(0, 1), Edge.fixed(2, 1), Edge.free(2, 0)])
+  for arc in rooms.keep_reachable() { Console.print("{arc.from} -> {arc.to}") }
+
+  // Four chores that person 0 or person 1 can do. Each goes to the one that its arc points to.
+  chores = Graph.new(2, List.filled(4, Edge.free(0, 1)))
+  Console.print("loads: {chores.spread_load().loads}")
+  _ = chores.spread_load_within(1) catch overload { Console.print("{overload}") }
+}
+```
+```text
+1 -> 0
+2 -> 1
+0 -> 2
+loads: [2, 2]
+nodes 0, 1 must take 4 edges, but a limit of 1 each allows 2
+```
+
+demo/main.stet is a longer program, which gives the nodes names and handles each refusal.
+
+## Calls
+| Call | Returns | Or fails with |
+|-|-|-|
+| `Graph.new(node_count, edges)` | A graph. `Edge.free(a, b)` may go either way, and `Edge.fixed(from, to)` never changes. | `NoSuchNode { edge, node }` |
+| `graph.keep_reachable()` | An `Arc { from, to }` for each edge, in the same order, with a route from every node to every other. | An `Obstacle` |
+| `graph.spread_load()` | `Spread { arcs, loads }`. A node's *load* is the number of arcs that point to it, free or fixed. The busiest node's is as low as it can be, then the next busiest's, and so on. | |
+| `graph.spread_load_within(limit)` | The same spread, if no load is above the limit. | An `Overload` |
+
+A refusal lists its nodes in rising order, and prints as a short message.
+- `:bridge(Bridge { edge, side })` names a free edge that's the only link between the nodes of `side` and the rest.
+- `:no_way_out(group)` names some of the nodes, but not all, that nobody could leave. Any edge between them and the rest is fixed to point in.
+- `Overload { nodes, forced, limit }` names nodes that must take `forced` edges between them, which is more than `limit` each. Those are the edges with both ends among them, and the fixed edges that point in.
+
+## What's proved
+The searches in search/ aren't proved. What they find is **checked on every call**, and it's proved that whatever passes those checks, and so whatever you get, keeps these rules:
+- Each edge gets exactly one direction, and a fixed edge keeps its own.
+- After `keep_reachable`, there's a route from every node to every other.
+- An obstacle is a real bridge or a real group with no way out, and then no choice of directions would have worked.
+- A spread's `loads` are the true counts. No other directions give a lower top load, or put less load in total above any mark that you choose.
+- No load is above the limit, and a limit is refused only if no directions meet it. The nodes that a refusal names get at least `forced` edges under any directions, which is more than the limit allows them.
+
+It's also proved that `Graph.new` accepts just those lists of edges whose ends are all in the graph, and keeps them as they were.
+
+## What's only tested
+A search that went wrong would panic, and never return a wrong answer. That every call ends, and ends without a panic, is only tested. The tests compare each call with a trial of all possible directions, on every graph of three nodes and up to four edges and on small random ones, and they run larger graphs too. Also only tested are the messages, which edge a `NoSuchNode` names, that a limit doesn't change the spread, and that edges which are as even as they can be aren't turned.
+
+## Speed
+`keep_reachable` takes time in proportion to the graph's size. The load calls run rounds of path reversal, and each round takes about that long. Nothing recurses, and only memory limits a graph's size.
+
+These are the slowest of the ten shapes in test/large.stet, on one core, with the checks included:
+
+| Edges | `keep_reachable` | `spread_load` | Memory |
+|-|-|-|-|
+| About 1 million | 0.3 s | 1.3 s | 160 MB |
+| About 10 million | 5 s | 15 s | 1.4 GB |
