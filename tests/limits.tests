@@ -22,6 +22,18 @@ test "a refusal names the nodes that are short of room, and not those that are o
   expect overload_of(graph_of(4, edges), 1) == Overload { nodes: [1, 2], forced: 3, limit: 1 }
 }
 
+test "a refusal names all that the busiest could pass load to, though fewer would do" {
+  // Node 1 is over the limit by itself, and could pass an edge to node 2. Node 0 is out of reach.
+  edges = List.filled(3, Edge.fixed(0, 1)) + List.filled(2, Edge.fixed(0, 2)) + [Edge.free(2, 1)]
+  graph = graph_of(3, edges + [Edge.fixed(0, 2)])
+  expect overload_of(graph, 2) == Overload { nodes: [1, 2], forced: 7, limit: 2 }
+}
+
+test "a refusal names the busiest node, and not just the first that's over the limit" {
+  graph = graph_of(3, List.filled(2, Edge.fixed(0, 1)) + List.filled(3, Edge.fixed(0, 2)))
+  expect overload_of(graph, 1) == Overload { nodes: [2], forced: 3, limit: 1 }
+}
+
 test "fixed edges count against the node that they point to" {
   graph = graph_of(3, [Edge.fixed(0, 2), Edge.fixed(1, 2)])
   expect overload_of(graph, 1) == Overload { nodes: [2], forced: 2, limit: 1 }
@@ -36,6 +48,15 @@ test "a limit of 0 is met only where there are no edges" {
 expect "{Overload { nodes: [1, 2], forced: 3, limit: 1 }}"
   == "nodes 1, 2 must take 3 edges, but a limit of 1 each allows 2"
 
+// Whether these are a busiest node and all the nodes that it could pass load to, and no others.
+fn is_crowd_of_a_busiest(graph: Graph, nodes: [Int]) -> Bool {
+  spread = graph.spread_load()
+  nodes.any(
+    node => spread.loads[node] == spread.loads.max()
+      and model.could_take_load(graph, spread.arcs, node) == nodes
+  )
+}
+
 fn check_against_every_orientation(graph: Graph) {
   orientations = model.all_orientations(graph)
   lowest = model.most_even_loads(graph)[0]
@@ -44,6 +65,7 @@ fn check_against_every_orientation(graph: Graph) {
     overload = overload_of(graph, limit) else panic("a limit of {limit} wasn't refused")
     expect model.is_node_set(graph, overload.nodes) and overload.limit == limit
     expect overload.forced > limit * overload.nodes.size
+    expect is_crowd_of_a_busiest(graph, overload.nodes)
     expect orientations.map(arcs => arcs.count(arc => overload.nodes.has(arc.to))).min()
       == overload.forced
   }
@@ -65,4 +87,5 @@ test "in larger random graphs, one less than the top load is refused" (seed: u32
   limit = model.busiest_first(graph.spread_load().loads)[0] - 1
   overload = overload_of(graph, limit) else panic("a limit of {limit} wasn't refused")
   expect model.is_node_set(graph, overload.nodes) and overload.forced > limit * overload.nodes.size
+  expect is_crowd_of_a_busiest(graph, overload.nodes)
 }

@@ -89,6 +89,18 @@ pub fn most_even_loads(graph: Graph) -> List<Int> {
     else panic("every graph has an orientation")
 }
 
+// The giver, and each node that reversing some path of free edges would move its load to.
+pub fn could_take_load(graph: Graph, arcs: [Arc], giver: Int) -> List<Int> {
+  var takers = Set.of([giver])
+  for _ in 0..graph.node_count {
+    for i, arc in arcs {
+      if not graph.edges[i].is_fixed and takers.has(arc.to) { takers.add(arc.from) }
+    }
+  }
+
+  takers.keys().sorted()
+}
+
 // Whether reversing some path of free edges would move load to a node that has at least two fewer.
 pub fn can_be_improved(graph: Graph, arcs: [Arc]) -> Bool {
   loads = loads_of(graph.node_count, arcs)

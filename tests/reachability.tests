@@ -31,6 +31,23 @@ test "the one edge between two rings is a bridge" {
   expect obstacle_of(graph) == :bridge(Bridge { edge: 6, side: [3, 4, 5] })
 }
 
+test "a bridge's side is the one without node 0, however the bridge is written" {
+  bridge = each(Edge.free(2, 3), Edge.free(3, 2))
+  expect obstacle_of(graph_of(5, [bridge] + ring(0, 3) + ring(3, 2)))
+    == :bridge(Bridge { edge: 0, side: [3, 4] })
+
+  // That holds even if node 0 is alone, and the other side is all the rest.
+  expect obstacle_of(graph_of(5, ring(1, 4) + [each(Edge.free(0, 2), Edge.free(2, 0))]))
+    == :bridge(Bridge { edge: 4, side: [1, 2, 3, 4] })
+}
+
+test "a fixed edge that's the only link leaves no way out of the side that it points to" {
+  rings = ring(0, 3) + ring(3, 3)
+  (near, far) = (each(0..3), each(3..6))
+  expect obstacle_of(graph_of(6, rings + [Edge.fixed(near, far)])) == :no_way_out([3, 4, 5])
+  expect obstacle_of(graph_of(6, rings + [Edge.fixed(far, near)])) == :no_way_out([0, 1, 2])
+}
+
 test "a ring that fixed edges only lead into has no way out" {
   graph = graph_of(6, ring(0, 3) + ring(3, 3) + [Edge.fixed(1, 4), Edge.fixed(2, 5)])
   expect obstacle_of(graph) == :no_way_out([3, 4, 5])
@@ -56,6 +73,7 @@ fn check_answer(graph: Graph) -> Bool {
     match obstacle {
       :bridge(Bridge { edge, side }) => {
         expect model.is_node_set(graph, side) and not graph.edges[edge].is_fixed
+        expect not side.has(0)
         for index, other in graph.edges {
           expect (side.has(other.from) != side.has(other.to)) == (index == edge)
         }
