@@ -1,11 +1,27 @@
-// Runs both goals on large graphs of awkward shapes, and prints how long each took. An argument
-// sets the rough number of edges.
+// Runs both goals on large graphs of awkward shapes, and fails if an answer is wrong or slow. An
+// argument sets the rough number of edges.
 import orient { Edge, Graph }
 import random
 
-const default_edge_count = 200_000
+const default_edge_count = 1_000_000
 
-type Shape = ring | random | grid | hubs | skewed | clique | comb | corridor | tails | stairs
+// How long each call may take, in sorts (see `time_of_a_sort`). A limit is three or more times what
+// the call took at the default size, when the limit was set. Searching from the busy nodes alone
+// would take about 400 on `tails`.
+const reachability_sorts = 100
+
+table Shape | load_sorts: Int {
+  ring      | 250
+  random    | 250
+  grid      | 300
+  hubs      | 100
+  skewed    | 300
+  clique    | 60
+  comb      | 60
+  corridor  | 60
+  tails     | 130
+  stairs    | 500
+}
 
 // `busiest` is the lowest possible top load, where that's known.
 data Sample { graph: Graph, can_reach_all: Bool, busiest: Int? = none }
@@ -140,6 +156,50 @@ fn can_meet(graph: Graph, limit: Size) -> Bool {
   true
 }
 
+fn time_of(work: fn()) -> Duration {
+  start = Clock.monotonic()
+  work()
+  Clock.monotonic() - start
+}
+
+// The time that it takes to sort as many random numbers as the graph has edges. Limits are counted
+// in these, so that they mean about the same on a slow machine as on a fast one.
+fn time_of_a_sort(graph: Graph) -> Duration {
+  var rng = random.new(7)
+  var numbers = List.filled_by(graph.edges.size, _ => rng.below(1 << 32))
+  time = time_of(() => numbers.sort())
+  if not numbers.is_sorted() { panic("the numbers have just been sorted") }
+  time
+}
+
+// Other work on the machine can hold up a call, so one that seems slow is tried again.
+const tries = 3
+
+fn is_fast(title: Str, graph: Graph, max_sorts: Int, call: fn()) -> Bool {
+  for _ in 0..tries {
+    limit = time_of_a_sort(graph) * max_sorts
+    time = time_of(call)
+    Console.print("  {title} in {time.ms()} ms, with {limit.ms()} ms allowed")
+    if time <= limit { return true }
+  }
+
+  false
+}
+
+fn is_on_time(shape: Shape, graph: Graph) -> Bool {
+  is_fast("reachability", graph, reachability_sorts, () => { _ = can_reach_all(graph) })
+    and is_fast("loads", graph, shape.load_sorts, () => { _ = graph.spread_load() })
+}
+
+fn is_right(expected: Sample) -> Bool {
+  graph = expected.graph
+  busiest = graph.spread_load().loads.max() else panic("every sample has nodes")
+  can_reach_all(graph) == expected.can_reach_all
+    and (expected.busiest is none or expected.busiest == busiest)
+    and can_meet(graph, busiest)
+    and not can_meet(graph, busiest - 1)
+}
+
 fn main() -> u8 {
   size = match Env.args() {
     [] => default_edge_count
@@ -150,20 +210,14 @@ fn main() -> u8 {
   for shape in Shape.all {
     expected = sample(shape, size)
     graph = expected.graph
-    start = Clock.monotonic()
-    is_reachable = can_reach_all(graph)
-    middle = Clock.monotonic()
-    busiest = graph.spread_load().loads.max() else panic("every sample has nodes")
-    end = Clock.monotonic()
-    times = "reachability in {(middle - start).ms()} ms, loads in {(end - middle).ms()} ms"
-    Console.print("{shape.name}: {graph.edges.size} edges, {times}")
-
-    is_right = is_reachable == expected.can_reach_all
-      and (expected.busiest is none or expected.busiest == busiest)
-      and can_meet(graph, busiest)
-      and not can_meet(graph, busiest - 1)
-    if not is_right {
+    Console.print("{shape.name}: {graph.edges.size} edges")
+    if not is_right(expected) {
       Log.line("an answer for {shape.name} is wrong")
+      return 1
+    }
+
+    if not is_on_time(shape, graph) {
+      Log.line("a call on {shape.name} is too slow")
       return 1
     }
   }
