@@ -30,7 +30,7 @@ pub fn Graph.spread_load(self) -> Spread {
     even_spread_is_lowest(self, result, busy - 1)
   }
 
-  links = Links.new(@node_count, @edges)
+  links = Links.new(self)
   written = @as_written()
   written_loads = count_loads(@node_count, written)
   path_reversal.Balanced { arcs, levels } = path_reversal.search(links, written, written_loads)
@@ -59,7 +59,7 @@ pub fn Graph.spread_load_within(self, limit: Size) -> Spread fails Overload {
 
   // The nodes that the busiest could pass load to are all within one of it, or it would have. And
   // they hold no edge that they could pass to anyone else.
-  links = Links.new(@node_count, @edges)
+  links = Links.new(self)
   crowd = trail.search(@node_count, links, spread.arcs, busiest, :against, edge => @is_free(edge))
   fail @checked_overload(crowd.is_reached, limit) else failed_check("an overload")
 }

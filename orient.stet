@@ -59,6 +59,19 @@ pub spec fn Graph.is_orientation(self, arcs: [Arc]) -> Bool {
   arcs.size == @edges.size and every index, edge in @edges { edge.allows(arcs[index]) }
 }
 
+internal spec fn Graph.has_node(self, node: Int) -> Bool { 0 <= node < @node_count }
+
+// Whether the edge at that position may be made to point from one node to the other.
+internal spec fn Graph.can_go(self, edge: Int, from: Int, to: Int) -> Bool {
+  0 <= edge < @edges.size
+    and ((@edges[edge].from == from and @edges[edge].to == to)
+      or (not @edges[edge].is_fixed and @edges[edge].from == to and @edges[edge].to == from))
+}
+
+internal spec fn Graph.is_free_between(self, edge: Int, a: Int, b: Int) -> Bool {
+  @can_go(edge, a, b) and not @edges[edge].is_fixed
+}
+
 fn Graph.check_orientation(self, arcs: [Arc]) -> Bool {
   claim result == @is_orientation(arcs)
 

@@ -29,7 +29,7 @@ pub fn Graph.keep_reachable(self) -> List<Arc> fails Obstacle {
   // Nobody is turned away who could have been given a plan.
   claim if fails { @is_hopeless() }
 
-  links = Links.new(@node_count, @edges)
+  links = Links.new(self)
   var arcs = @as_written()
   match one_way.search(@node_count, @edges, links, edit arcs) {
     :oriented => {
