@@ -91,7 +91,9 @@ fn Graph.check_orientation(self, arcs: [Arc]) -> Bool {
 fn failed_check(what: Str) -> never { panic("a bug in orient: {what} failed its check") }
 
 // Returns every edge in the direction that it was written in, which is where a search starts.
-fn Graph.as_written(self) -> List<Arc> { @edges.map(edge => Arc { from: edge.from, to: edge.to }) }
+internal fn Graph.as_written(self) -> List<Arc> {
+  @edges.map(edge => Arc { from: edge.from, to: edge.to })
+}
 
 // Whether these are nodes of the graph, at least one, in rising order and with no repeats.
 pub spec fn Graph.is_node_set(self, nodes: [Int]) -> Bool {

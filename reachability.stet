@@ -30,10 +30,9 @@ pub fn Graph.keep_reachable(self) -> List<Arc> fails Obstacle {
   claim if fails { @is_hopeless() }
 
   links = Links.new(self)
-  var arcs = @as_written()
-  match one_way.search(@node_count, @edges, links, edit arcs) {
-    :oriented => {
-      if not @check_orientation(arcs) or not @check_routes(links, arcs) { failed_check("a plan") }
+  match one_way.search(links) {
+    :oriented(arcs) => {
+      if not @check_routes(links, arcs) { failed_check("a plan") }
       arcs
     }
     :bridge(edge, is_inside) => {
