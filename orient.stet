@@ -107,7 +107,7 @@ pub spec fn is_rising(nodes: [Int]) -> Bool {
 }
 
 // Returns the nodes that are flagged.
-fn members(is_member: [Bool]) -> List<Int> {
+internal fn members(is_member: [Bool]) -> List<Int> {
   claim is_rising(result)
   claim every node in result { 0 <= node < is_member.size and is_member[node] }
   claim every node in 0..is_member.size { result.has(node) == is_member[node] }

@@ -23,29 +23,20 @@ Obstacle is Shown {
 // time and memory in proportion to the size of the graph.
 pub fn Graph.keep_reachable(self) -> List<Arc> fails Obstacle {
   claim if succeeds { @is_orientation(result) and @is_all_reachable(result) }
-  claim if fails :bridge(bridge) { @is_bridge(bridge) }
+  claim if fails :bridge(bridge) { @is_bridge(bridge) and not bridge.side.has(0) }
   claim if fails :no_way_out(group) { @has_no_way_out(group) }
 
   // Nobody is turned away who could have been given a plan.
   claim if fails { @is_hopeless() }
 
   links = Links.new(self)
-  match one_way.search(links) {
-    :oriented(arcs) => {
-      if not @check_routes(links, arcs) { failed_check("a plan") }
-      arcs
-    }
-    :bridge(edge, is_inside) => {
-      bridge = @checked_bridge(edge, is_inside) else failed_check("a bridge")
-      proof bridge_is_hopeless(self, bridge)
-      fail :bridge(bridge)
-    }
-    :no_way_out(is_inside) => {
-      group = @checked_group(is_inside) else failed_check("a group with no way out")
-      proof group_is_hopeless(self, group)
-      fail :no_way_out(group)
-    }
+  arcs = one_way.search(links) catch obstacle {
+    proof obstacle_is_hopeless(self, obstacle)
+    fail obstacle
   }
+
+  if not @check_routes(links, arcs) { failed_check("a plan") }
+  arcs
 }
 
 // The nodes that someone passes through, from first to last.
@@ -99,31 +90,6 @@ pub spec fn Graph.has_no_way_out(self, group: [Int]) -> Bool {
     and every edge in @edges {
       if group.has(edge.from) != group.has(edge.to) { edge.is_fixed and group.has(edge.to) }
     }
-}
-
-fn Graph.checked_bridge(self, bridge_edge: Int, is_inside: [Bool]) -> Bridge? {
-  claim if result is some(bridge) { @is_bridge(bridge) }
-
-  if is_inside.size != @node_count { return none }
-  if (try @edges.get(bridge_edge)).is_fixed { return none }
-  for index, edge in @edges {
-    if (is_inside[edge.from] != is_inside[edge.to]) != (index == bridge_edge) { return none }
-  }
-
-  Bridge { edge: bridge_edge, side: members(is_inside) }
-}
-
-fn Graph.checked_group(self, is_inside: [Bool]) -> List<Int>? {
-  claim if result is some(group) { @has_no_way_out(group) }
-
-  if is_inside.size != @node_count { return none }
-  if not is_inside.has(true) or not is_inside.has(false) { return none }
-  for edge in @edges {
-    if is_inside[edge.from] and not is_inside[edge.to] { return none }
-    if is_inside[edge.to] and not is_inside[edge.from] and not edge.is_fixed { return none }
-  }
-
-  members(is_inside)
 }
 
 // Checks that there's a route from node 0 to each node, and one back.

@@ -63,3 +63,15 @@ proof fn group_is_hopeless(graph: Graph, group: [Int]) {
     no_route_crosses(arcs, group, group[0], outsider)
   }
 }
+
+proof fn obstacle_is_hopeless(graph: Graph, obstacle: Obstacle) {
+  require match obstacle {
+    :bridge(bridge) => graph.is_bridge(bridge)
+    :no_way_out(group) => graph.has_no_way_out(group)
+  }
+
+  claim graph.is_hopeless()
+
+  if obstacle is :bridge(bridge) { bridge_is_hopeless(graph, bridge) }
+  if obstacle is :no_way_out(group) { group_is_hopeless(graph, group) }
+}

@@ -5,13 +5,10 @@
 // has no way out, the edge that led into it is turned around, which leaves fixed edges as the only
 // way in. That can fail in two ways: the edge is fixed, or there is no other way in.
 
-part proofs/one_way_path
+part proofs/one_way_path, proofs/one_way_exits
 
-import ../orient { Arc, Graph }
+import ../orient { Arc, Bridge, Graph, Obstacle, is_rising, members }
 import ./links { Link, Links }
-
-// A set of nodes is given as a flag for each node.
-pub type Outcome = oriented(List<Arc>) | bridge(Int, List<Bool>) | no_way_out(List<Bool>)
 
 // A node on the search's current path, and what's known so far about its branch.
 type Visit {
@@ -38,18 +35,20 @@ type Search {
   visit: Visit,
 }
 
-pub fn search(links: Links) -> Outcome {
-  claim if result is :oriented(arcs) { links.graph.is_orientation(arcs) }
+pub fn search(links: Links) -> List<Arc> fails Obstacle {
+  claim if succeeds { links.graph.is_orientation(result) }
+  claim if fails :bridge(bridge) { links.graph.is_bridge(bridge) and not bridge.side.has(0) }
+  claim if fails :no_way_out(group) { links.graph.has_no_way_out(group) }
   claim never panics
   claim terminates
 
-  graph = links.graph
-  if graph.node_count == 0 { return :oriented([]) }
+  node_count = links.graph.node_count
+  if node_count == 0 { return [] }
 
   var state = Search.new(links)
   loop {
-    invariant state.links == links and state.is_on_a_path()
-    decreases (graph.node_count - state.visited, state.path.size, state.exits_left())
+    invariant state.links == links and state.is_on_a_path() and state.knows_its_exits()
+    decreases (node_count - state.visited, state.path.size, state.exits_left())
 
     if links.exits(state.visit.node).get(state.visit.exits_tried) is some(link) {
       if state.ranks[link.neighbor] == unvisited { state.descend(link) } else { state.pass(link) }
@@ -57,24 +56,42 @@ pub fn search(links: Links) -> Outcome {
     }
 
     entrance = state.visit.entrance else break
-    prove state.path.size > 0 and state.leads_down(state.path[state.path.size - 1], state.visit)
-    if state.is_shut_in() {
-      if graph.edges[entrance].is_fixed { return :no_way_out(state.branch()) }
-
-      // No fixed edge leaves the branch, so its surplus is the number that enter it.
-      if state.visit.fixed_surplus == 0 { return :bridge(entrance, state.branch()) }
-    }
-
+    if state.is_shut_in() { state.check_can_turn(entrance) }
     state.finish(entrance)
   }
 
-  if state.visited < graph.node_count { return :no_way_out(state.branch()) }
-  :oriented(take state.arcs)
+  if state.visited < node_count {
+    group = state.branch()
+    proof branch_is_shut(state, group)
+    prove any node in 0..node_count { state.rank(node) == unvisited }
+    fail :no_way_out(group)
+  }
+
+  take state.arcs
+}
+
+// Fails unless turning the entrance around would leave a way into the branch that's shut in.
+fn Search.check_can_turn(self, entrance: Int) fails Obstacle {
+  proved require @is_done_here(), @is_shut_in(), @visit.entrance == entrance
+  claim if succeeds { @can_turn(entrance) }
+  claim if fails :bridge(bridge) { @links.graph.is_bridge(bridge) and not bridge.side.has(0) }
+  claim if fails :no_way_out(group) { @links.graph.has_no_way_out(group) }
+  claim never panics
+
+  is_fixed = @links.graph.edges[entrance].is_fixed
+  if not is_fixed and @visit.fixed_surplus != 0 { return }
+
+  branch = @branch()
+  prove not branch.has(0)
+  proof branch_is_shut(self, branch)
+  if is_fixed { fail :no_way_out(branch) }
+  proof surplus_counts_ways_in(self)
+  fail :bridge(Bridge { edge: entrance, side: branch })
 }
 
 fn Search.new(links: Links) -> Search {
   proved require links.graph.node_count > 0
-  claim result.links == links and result.is_on_a_path()
+  claim result.links == links and result.is_on_a_path() and result.knows_its_exits()
 
   var ranks = List.filled(links.graph.node_count, unvisited)
   proof surplus_of_a_new_rank(links.graph, ranks, 0, 0)
@@ -85,8 +102,13 @@ fn Search.new(links: Links) -> Search {
 
 // Goes down the next exit, which leads to a new node.
 fn Search.descend(edit self, link: Link) {
-  proved require @is_on_a_path(), @is_next_exit(link), @ranks[link.neighbor] == unvisited
-  claim @links == old @links and @is_on_a_path() and @visited == old @visited + 1
+  proved require @is_on_a_path(),
+    @knows_its_exits(),
+    @is_next_exit(link),
+    @ranks[link.neighbor] == unvisited
+  claim @links == old @links and @is_on_a_path()
+  claim @knows_its_exits()
+  claim @visited == old @visited + 1
 
   proof surplus_of_a_new_rank(@links.graph, @ranks, link.neighbor, @visited)
   @visit.exits_tried += 1
@@ -105,8 +127,12 @@ fn Search.descend(edit self, link: Link) {
 
 // Deals with the next exit, which leads to a node that has been visited.
 fn Search.pass(edit self, link: Link) {
-  proved require @is_on_a_path(), @is_next_exit(link), @ranks[link.neighbor] != unvisited
+  proved require @is_on_a_path(),
+    @knows_its_exits(),
+    @is_next_exit(link),
+    @ranks[link.neighbor] != unvisited
   claim @links == old @links and @is_on_a_path()
+  claim @knows_its_exits()
   claim @visited == old @visited and @path == old @path and @exits_left() < (old self).exits_left()
 
   @visit.exits_tried += 1
@@ -119,11 +145,13 @@ fn Search.pass(edit self, link: Link) {
 
 // Goes back up from a node whose exits have all been tried.
 fn Search.finish(edit self, entrance: Int) {
-  proved require @is_on_a_path(), @exits_left() == 0, @visit.entrance == entrance
-  proved require if @is_shut_in() { not @links.graph.edges[entrance].is_fixed }
+  proved require @is_done_here(), @visit.entrance == entrance
+  proved require if @is_shut_in() { @can_turn(entrance) }
   claim @links == old @links and @is_on_a_path()
+  claim @knows_its_exits()
   claim @visited == old @visited and @path.size < old @path.size
 
+  proof exits_are_all_known(self)
   var parent = @path.pop() else never
   proof surpluses_add(@links.graph, @ranks, @rank(parent.node), @rank(@visit.node), @visited)
   if @is_shut_in() { @arcs[entrance] = Arc { from: @visit.node, to: parent.node } }
@@ -135,5 +163,12 @@ fn Search.finish(edit self, entrance: Int) {
 // Whether the current branch has no way out so far, unless by its entrance.
 fn Search.is_shut_in(self) -> Bool { @visit.lowest_rank == @ranks[@visit.node] }
 
-// Flags the nodes of the current branch.
-fn Search.branch(self) -> List<Bool> { @ranks.map(rank => rank >= @ranks[@visit.node]) }
+// Returns the nodes of the current branch.
+fn Search.branch(self) -> List<Int> {
+  proved require @is_on_a_path()
+  claim @is_branch(result)
+  claim never panics
+
+  first = @ranks[@visit.node]
+  members(@ranks.map(rank => rank >= first))
+}

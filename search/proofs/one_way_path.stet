@@ -25,6 +25,22 @@ spec fn Search.is_next_exit(self, link: Link) -> Bool {
 }
 
 spec fn Search.is_on_a_path(self) -> Bool {
+  opaque
+
+  claim if result {
+    @links.graph.is_orientation(@arcs) and @has_ranks() and @is_in_range(@visit)
+  }
+
+  claim if result {
+    if @path.last() is some(parent) {
+      @is_in_range(parent)
+        and @leads_down(parent, @visit)
+        and @rank(parent.node) < @rank(@visit.node)
+    } else {
+      @visit.node == 0 and @visit.entrance is none
+    }
+  }
+
   @links.graph.is_orientation(@arcs)
     and @has_ranks()
     and @visit_at(0).node == 0
