@@ -28,15 +28,13 @@ pub fn Graph.keep_reachable(self) -> List<Arc> fails Obstacle {
 
   // Nobody is turned away who could have been given a plan.
   claim if fails { @is_hopeless() }
+  claim never panics
+  claim terminates
 
-  links = Links.new(self)
-  arcs = one_way.search(links) catch obstacle {
+  one_way.search(Links.new(self)) catch obstacle {
     proof obstacle_is_hopeless(self, obstacle)
     fail obstacle
   }
-
-  if not @check_routes(links, arcs) { failed_check("a plan") }
-  arcs
 }
 
 // The nodes that someone passes through, from first to last.
@@ -90,56 +88,4 @@ pub spec fn Graph.has_no_way_out(self, group: [Int]) -> Bool {
     and every edge in @edges {
       if group.has(edge.from) != group.has(edge.to) { edge.is_fixed and group.has(edge.to) }
     }
-}
-
-// Checks that there's a route from node 0 to each node, and one back.
-fn Graph.check_routes(self, links: Links, arcs: [Arc]) -> Bool {
-  claim if result { @is_all_reachable(arcs) }
-
-  if @node_count == 0 { return true }
-  outward = trail.search(@node_count, links, arcs, 0, :along, _ => true).edges
-  if not check_trail(@node_count, arcs, outward, :along) { return false }
-  homeward = trail.search(@node_count, links, arcs, 0, :against, _ => true).edges
-  if not check_trail(@node_count, arcs, homeward, :against) { return false }
-  prove every from in 0..@node_count {
-    every to in 0..@node_count { has_route(arcs, from, to) }
-  } by {
-    routes_join(arcs, from, 0, to)
-  }
-
-  true
-}
-
-// Checks that going over those edges in order, starting from node 0, reaches every node.
-fn check_trail(node_count: Size, arcs: [Arc], edges: [Int], heading: trail.Heading) -> Bool {
-  require node_count > 0
-  claim if result {
-    every node in 0..node_count { is_joined(arcs, node, heading is :along) }
-  }
-
-  var is_reached = List.filled(node_count, false)
-  is_reached[0] = true
-  proof empty_route(arcs, 0)
-  for edge in edges {
-    invariant every node in 0..node_count {
-      if is_reached[node] { is_joined(arcs, node, heading is :along) }
-    }
-
-    arc = arcs[edge]
-    proof one_step(arcs, edge)
-
-    // Going outward, the arc is added to the end of a route from node 0.
-    proof routes_join(arcs, 0, arc.from, arc.to)
-
-    // Going home, it's added to the start of a route to node 0.
-    proof routes_join(arcs, arc.from, arc.to, 0)
-    (near, far) = if heading is :along { (arc.from, arc.to) } else { (arc.to, arc.from) }
-    if is_reached[near] { is_reached[far] = true }
-  }
-
-  not is_reached.has(false)
-}
-
-spec fn is_joined(arcs: [Arc], node: Int, is_outward: Bool) -> Bool {
-  if is_outward { has_route(arcs, 0, node) } else { has_route(arcs, node, 0) }
 }

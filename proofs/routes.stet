@@ -6,21 +6,31 @@ proof fn route_shows(arcs: [Arc], route: Route, from: Int, to: Int) {
   claim has_route(arcs, from, to)
 }
 
-proof fn empty_route(arcs: [Arc], node: Int) {
+internal proof fn empty_route(arcs: [Arc], node: Int) {
   claim has_route(arcs, node, node)
 
   route_shows(arcs, Route { stops: [node] }, node, node)
 }
 
-proof fn one_step(arcs: [Arc], edge: Int) {
-  require 0 <= edge < arcs.size
-  claim has_route(arcs, arcs[edge].from, arcs[edge].to)
+internal proof fn one_step(arcs: [Arc], from: Int, to: Int) {
+  require has_arc(arcs, from, to)
+  claim has_route(arcs, from, to)
 
-  arc = arcs[edge]
-  route_shows(arcs, Route { stops: [arc.from, arc.to] }, arc.from, arc.to)
+  route_shows(arcs, Route { stops: [from, to] }, from, to)
 }
 
-proof fn routes_join(arcs: [Arc], from: Int, via: Int, to: Int) {
+internal proof fn route_stays(arcs: [Arc], more: [Arc], from: Int, to: Int) {
+  require every arc in arcs { more.has(arc) }
+  claim if has_route(arcs, from, to) { has_route(more, from, to) }
+
+  prove every route: Route {
+    if route.leads(arcs, from, to) { has_route(more, from, to) }
+  } by {
+    route_shows(more, route, from, to)
+  }
+}
+
+internal proof fn routes_join(arcs: [Arc], from: Int, via: Int, to: Int) {
   claim if has_route(arcs, from, via) and has_route(arcs, via, to) { has_route(arcs, from, to) }
 
   prove every first: Route, second: Route {

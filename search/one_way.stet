@@ -5,9 +5,12 @@
 // has no way out, the edge that led into it is turned around, which leaves fixed edges as the only
 // way in. That can fail in two ways: the edge is fixed, or there is no other way in.
 
-part proofs/one_way_path, proofs/one_way_exits
+part proofs/one_way_path, proofs/one_way_exits, proofs/one_way_routes
 
-import ../orient { Arc, Bridge, Graph, Obstacle, is_rising, members }
+import ../orient {
+  Arc, Bridge, Graph, Obstacle, has_route, is_rising, members, empty_route, one_step, route_stays,
+  routes_join,
+}
 import ./links { Link, Links }
 
 // A node on the search's current path, and what's known so far about its branch.
@@ -35,8 +38,14 @@ type Search {
   visit: Visit,
 }
 
+// What's true between any two moves. Each part has a file in proofs/.
+spec fn Search.is_sound(self) -> Bool { @is_on_a_path() and @knows_its_exits() and @has_its_ways() }
+
 pub fn search(links: Links) -> List<Arc> fails Obstacle {
-  claim if succeeds { links.graph.is_orientation(result) }
+  claim if succeeds {
+    links.graph.is_orientation(result) and links.graph.is_all_reachable(result)
+  }
+
   claim if fails :bridge(bridge) { links.graph.is_bridge(bridge) and not bridge.side.has(0) }
   claim if fails :no_way_out(group) { links.graph.has_no_way_out(group) }
   claim never panics
@@ -47,7 +56,7 @@ pub fn search(links: Links) -> List<Arc> fails Obstacle {
 
   var state = Search.new(links)
   loop {
-    invariant state.links == links and state.is_on_a_path() and state.knows_its_exits()
+    invariant state.links == links and state.is_sound()
     decreases (node_count - state.visited, state.path.size, state.exits_left())
 
     if links.exits(state.visit.node).get(state.visit.exits_tried) is some(link) {
@@ -67,6 +76,7 @@ pub fn search(links: Links) -> List<Arc> fails Obstacle {
     fail :no_way_out(group)
   }
 
+  proof ways_reach_everywhere(state)
   take state.arcs
 }
 
@@ -91,23 +101,21 @@ fn Search.check_can_turn(self, entrance: Int) fails Obstacle {
 
 fn Search.new(links: Links) -> Search {
   proved require links.graph.node_count > 0
-  claim result.links == links and result.is_on_a_path() and result.knows_its_exits()
+  claim result.links == links and result.is_sound()
 
   var ranks = List.filled(links.graph.node_count, unvisited)
   proof surplus_of_a_new_rank(links.graph, ranks, 0, 0)
   ranks[0] = 0
   visit = Visit { node: 0, entrance: none, lowest_rank: 0, fixed_surplus: links.fixed_surplus(0) }
-  Search { links, arcs: links.graph.as_written(), ranks, visited: 1, path: [], visit }
+  state = Search { links, arcs: links.graph.as_written(), ranks, visited: 1, path: [], visit }
+  proof first_ways(state)
+  state
 }
 
 // Goes down the next exit, which leads to a new node.
 fn Search.descend(edit self, link: Link) {
-  proved require @is_on_a_path(),
-    @knows_its_exits(),
-    @is_next_exit(link),
-    @ranks[link.neighbor] == unvisited
-  claim @links == old @links and @is_on_a_path()
-  claim @knows_its_exits()
+  proved require @is_sound(), @is_next_exit(link), @ranks[link.neighbor] == unvisited
+  claim @links == old @links and @is_sound()
   claim @visited == old @visited + 1
 
   proof surplus_of_a_new_rank(@links.graph, @ranks, link.neighbor, @visited)
@@ -123,16 +131,15 @@ fn Search.descend(edit self, link: Link) {
 
   @ranks[link.neighbor] = @visited
   @visited += 1
+  prove @is_on_a_path()
+  prove @knows_its_exits()
+  proof ways_after_descent(old self, self, link)
 }
 
 // Deals with the next exit, which leads to a node that has been visited.
 fn Search.pass(edit self, link: Link) {
-  proved require @is_on_a_path(),
-    @knows_its_exits(),
-    @is_next_exit(link),
-    @ranks[link.neighbor] != unvisited
-  claim @links == old @links and @is_on_a_path()
-  claim @knows_its_exits()
+  proved require @is_sound(), @is_next_exit(link), @ranks[link.neighbor] != unvisited
+  claim @links == old @links and @is_sound()
   claim @visited == old @visited and @path == old @path and @exits_left() < (old self).exits_left()
 
   @visit.exits_tried += 1
@@ -141,23 +148,26 @@ fn Search.pass(edit self, link: Link) {
     @arcs[link.edge] = Arc { from: @visit.node, to: link.neighbor }
     @visit.lowest_rank = min(@visit.lowest_rank, rank)
   }
+
+  proof ways_after_passing(old self, self, link)
 }
 
 // Goes back up from a node whose exits have all been tried.
 fn Search.finish(edit self, entrance: Int) {
-  proved require @is_done_here(), @visit.entrance == entrance
+  proved require @is_sound(), @exits_left() == 0, @visit.entrance == entrance
   proved require if @is_shut_in() { @can_turn(entrance) }
-  claim @links == old @links and @is_on_a_path()
-  claim @knows_its_exits()
+  claim @links == old @links and @is_sound()
   claim @visited == old @visited and @path.size < old @path.size
 
-  proof exits_are_all_known(self)
   var parent = @path.pop() else never
   proof surpluses_add(@links.graph, @ranks, @rank(parent.node), @rank(@visit.node), @visited)
   if @is_shut_in() { @arcs[entrance] = Arc { from: @visit.node, to: parent.node } }
   parent.lowest_rank = min(parent.lowest_rank, @visit.lowest_rank)
   parent.fixed_surplus += @visit.fixed_surplus
   @visit = parent
+  prove @is_on_a_path()
+  proof exits_after_finishing(old self, self, entrance)
+  proof ways_after_finishing(old self, self, entrance)
 }
 
 // Whether the current branch has no way out so far, unless by its entrance.

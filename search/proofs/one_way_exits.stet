@@ -107,3 +107,42 @@ spec fn Search.is_branch(self, nodes: [Int]) -> Bool {
 spec fn Search.can_turn(self, entrance: Int) -> Bool {
   @links.graph.edges.get(entrance) is some(edge) and not edge.is_fixed and @visit.fixed_surplus != 0
 }
+
+// Whether this is the state just after `before`'s visit has finished.
+spec fn Search.is_back_from(self, before: Search, entrance: Int) -> Bool {
+  child = before.visit
+  before.is_done_here()
+    and @is_on_a_path()
+    and @links == before.links
+    and child.entrance == entrance
+    and @ranks == before.ranks
+    and @visited == before.visited
+    and before.path.last() is some(parent)
+    and @path == before.path[..before.path.size - 1]
+    and @visit.node == parent.node
+    and @visit.entrance == parent.entrance
+    and @visit.exits_tried == parent.exits_tried
+    and @visit.lowest_rank == min(parent.lowest_rank, child.lowest_rank)
+    and if child.lowest_rank == @rank(child.node) {
+      before.can_turn(entrance)
+        and @arcs == before.arcs.with_item_at(entrance, Arc { from: child.node, to: parent.node })
+    } else {
+      @arcs == before.arcs
+    }
+}
+
+proof fn exits_after_finishing(before: Search, after: Search, entrance: Int) {
+  require after.is_back_from(before, entrance)
+  claim after.knows_its_exits()
+
+  exits_are_all_known(before)
+  top = after.path.size
+  prove before.bounds_exits(before.visit_at(top), before.share_end(top))
+  prove after.bounds_exits(after.visit, after.visited)
+  prove every depth in 0..top {
+    after.bounds_exits(after.visit_at(depth), after.share_end(depth))
+  } by {
+    prove after.share_end(depth) == before.share_end(depth)
+    prove before.bounds_exits(before.visit_at(depth), before.share_end(depth))
+  }
+}
