@@ -41,6 +41,16 @@ pub fn Graph.new(node_count: Size, take edges: List<Edge>) -> Graph fails NoSuch
     result.node_count == node_count and result.edges == old edges
   }
 
+  // A refusal names the first edge that leaves the graph, and an end of it that does.
+  claim if fails NoSuchNode(stray) {
+    (old edges).get(stray.edge) is some(edge)
+      and (stray.node == edge.from or stray.node == edge.to)
+      and not 0 <= stray.node < node_count
+      and every earlier in (old edges)[..stray.edge] {
+        0 <= earlier.from < node_count and 0 <= earlier.to < node_count
+      }
+  }
+
   for index, edge in edges {
     if not 0 <= edge.from < node_count { fail NoSuchNode { edge: index, node: edge.from } }
     if not 0 <= edge.to < node_count { fail NoSuchNode { edge: index, node: edge.to } }

@@ -26,6 +26,16 @@ pub fn Graph.keep_reachable(self) -> List<Arc> fails Obstacle {
   claim if fails :bridge(bridge) { @is_bridge(bridge) and not bridge.side.has(0) }
   claim if fails :no_way_out(group) { @has_no_way_out(group) }
 
+  // A fixed edge that's the only link is always refused, and never as a bridge. A graph that has
+  // other obstacles too may be refused for one of those.
+  claim every link: Bridge {
+    if @is_only_link(link) and @edges[link.edge].is_fixed {
+      fails :no_way_out(_) or (fails :bridge(bridge) and bridge.edge != link.edge)
+    }
+  } by {
+    only_link_is_hopeless(self, link)
+  }
+
   // Nobody is turned away who could have been given a plan.
   claim if fails { @is_hopeless() }
   claim never panics
@@ -70,14 +80,15 @@ pub spec fn Graph.is_hopeless(self) -> Bool {
   }
 }
 
-// Whether the edge is free, and is the only one with just one end in `side`.
+// Whether the edge is the only one with just one end in `side`.
+pub spec fn Graph.is_only_link(self, link: Bridge) -> Bool {
+  @is_node_set(link.side) and 0 <= link.edge < @edges.size and every index, edge in @edges {
+    (link.side.has(edge.from) != link.side.has(edge.to)) == (index == link.edge)
+  }
+}
+
 pub spec fn Graph.is_bridge(self, bridge: Bridge) -> Bool {
-  @is_node_set(bridge.side)
-    and 0 <= bridge.edge < @edges.size
-    and not @edges[bridge.edge].is_fixed
-    and every index, edge in @edges {
-      (bridge.side.has(edge.from) != bridge.side.has(edge.to)) == (index == bridge.edge)
-    }
+  @is_only_link(bridge) and not @edges[bridge.edge].is_fixed
 }
 
 // Whether some node is outside the group, and every edge between the group and the rest is fixed to

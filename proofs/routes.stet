@@ -50,15 +50,15 @@ proof fn no_route_crosses(arcs: [Arc], group: [Int], from: Int, to: Int) {
   claim not has_route(arcs, from, to)
 }
 
-// Whoever crosses a bridge can't come back.
-proof fn bridge_is_hopeless(graph: Graph, bridge: Bridge) {
-  require graph.is_bridge(bridge)
+// Whoever crosses the only link can't come back, whether it's free or fixed.
+proof fn only_link_is_hopeless(graph: Graph, link: Bridge) {
+  require graph.is_only_link(link)
   claim graph.is_hopeless()
 
   prove every arcs: List<Arc> {
     if graph.is_orientation(arcs) { not graph.is_all_reachable(arcs) }
   } by {
-    no_route_crosses(arcs, bridge.side, arcs[bridge.edge].to, arcs[bridge.edge].from)
+    no_route_crosses(arcs, link.side, arcs[link.edge].to, arcs[link.edge].from)
   }
 }
 
@@ -82,6 +82,6 @@ proof fn obstacle_is_hopeless(graph: Graph, obstacle: Obstacle) {
 
   claim graph.is_hopeless()
 
-  if obstacle is :bridge(bridge) { bridge_is_hopeless(graph, bridge) }
+  if obstacle is :bridge(bridge) { only_link_is_hopeless(graph, bridge) }
   if obstacle is :no_way_out(group) { group_is_hopeless(graph, group) }
 }
