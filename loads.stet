@@ -68,6 +68,10 @@ fn Graph.is_free(self, edge: Int) -> Bool { not @edges[edge].is_fixed }
 
 pub spec fn load(arcs: [Arc], node: Int) -> Int { arcs.count(arc => arc.to == node) }
 
+internal spec fn Graph.has_loads(self, arcs: [Arc], loads: [Int]) -> Bool {
+  loads.size == @node_count and every node, amount in loads { amount == load(arcs, node) }
+}
+
 // The total amount by which the loads are above a mark.
 pub spec fn Graph.excess(self, arcs: [Arc], mark: Int) -> Int {
   range_list(0, @node_count).sum(node => max(load(arcs, node) - mark, 0))

@@ -8,7 +8,9 @@
 // to pass its load, and a light part. No edge between those needs to turn again, so each part is
 // evened out by itself, with half the range of loads.
 
-import ../orient { Arc }
+part proofs/trades
+
+import ../orient { Arc, load }
 import ./links { Link, Links }
 
 // A distance is a number of edges, or one of these.
@@ -26,7 +28,7 @@ fn Side.step(self) -> Int {
 
 // How many units a node has to pass on (or take) to meet the target. It's positive for a root, and
 // negative for a node that a root can trade with.
-fn Side.need(self, load: Int, target: Int) -> Int { @step() * (target - load) }
+fn Side.need(self, amount: Int, target: Int) -> Int { @step() * (target - amount) }
 
 // Whether turning the arc would move load the right way, if `near` is its end that's nearer a root.
 fn Side.can_turn(self, arc: Arc, near: Int) -> Bool { (arc.to == near) == (self is :givers) }
@@ -142,35 +144,121 @@ fn Balancer.measure_distances(
 
 // Reverses a shortest path between `partner` and a root, which brings both one unit nearer to the
 // target. Returns false if this round has no such path left.
-fn Balancer.trade(edit self, partner: Int, side: Side, target: Int) -> Bool {
+fn Balancer.trade(edit self, partner: Int, side: Side, target: Size) -> Bool {
+  proved require @is_sound(), @is_in_group(partner), @need_at(partner, side, target) < 0
+  claim @is_sound() and @follows(old self, target) and @only_lost_distances(old self)
+  claim if result { @excess(target) < (old self).excess(target) }
+  claim if (old self).leads_to_roots(side, target) and (old @distances)[partner] >= 0 { result }
+  claim never panics
+  claim terminates
+
+  root = @find_root(partner, side, target) else return false
+  @reverse_path(side, partner, root)
+  @loads[root] += side.step()
+  @loads[partner] -= side.step()
+  true
+}
+
+// Sets `path` to a shortest one from the partner to a root, and returns that root.
+fn Balancer.find_root(edit self, partner: Int, side: Side, target: Size) -> Int? {
+  proved require @is_sound(), @is_in_group(partner)
+  spec must_find = (old self).leads_to_roots(side, target) and (old @distances)[partner] >= 0
+  claim @links == old @links and @arcs == old @arcs and @loads == old @loads
+  claim @has_room_for_all() and @only_lost_distances(old self)
+  claim if result is some(root) {
+    @is_path(side, partner, root) and @need_at(root, side, target) > 0
+  } else {
+    @path.is_empty() and not must_find
+  }
+
+  claim never panics
+  claim terminates
+
   var node = partner
   while side.need(@loads[node], target) <= 0 {
+    invariant @links == old @links and @arcs == old @arcs and @loads == old @loads
+    invariant @has_room_for_all() and @only_lost_distances(old self)
+    invariant @is_path(side, partner, node)
+    invariant if must_find { @leads_to_roots(side, target) and @distances[node] >= 0 }
+    decreases (@distances.count(distance => distance >= 0), @distances[node] + 1)
+
     if @link_toward_root(node, side) is some(link) {
       @path.push(Link { neighbor: node, edge: link.edge })
       node = link.neighbor
     } else {
       // This is a dead end for the rest of the round.
       @distances[node] = unreached
-      back = @path.pop() else return false
+      back = try @path.pop()
       node = back.neighbor
     }
   }
 
-  while @path.pop() is some(link) {
-    arc = @arcs[link.edge]
-    @arcs[link.edge] = Arc { from: arc.to, to: arc.from }
+  node
+}
+
+// Turns each edge of `path`, and leaves the two loads that change for the caller to count.
+fn Balancer.reverse_path(edit self, side: Side, partner: Int, root: Int) {
+  proved require @has_room_for_all(), @is_path(side, partner, root)
+  claim self == Balancer { ..old self, arcs: @arcs, path: [] }
+    and @links.graph.is_orientation(@arcs)
+  claim every node in 0..@loads.size {
+    load(@arcs, node)
+      == load(old @arcs, node) + side.step() * (Int(node == root) - Int(node == partner))
   }
 
-  @loads[node] += side.step()
-  @loads[partner] -= side.step()
-  true
+  claim every edge, arc in old @arcs {
+    @arcs[edge] == arc or (@is_in_group(arc.from) and @is_in_group(arc.to))
+  }
+
+  claim never panics
+  claim terminates
+
+  spec var end = root
+  while @path.pop() is some(link) {
+    invariant self == Balancer { ..old self, arcs: @arcs, path: @path }
+      and @links.graph.is_orientation(@arcs)
+    invariant @is_path(side, partner, end)
+    invariant every node in 0..@loads.size {
+      load(@arcs, node)
+        == load(old @arcs, node) + side.step() * (Int(node == root) - Int(node == end))
+    }
+
+    invariant every edge, arc in old @arcs {
+      @arcs[edge] == arc or (@is_in_group(arc.from) and @is_in_group(arc.to))
+    }
+
+    proof turning_moves_a_load(@arcs, link.edge)
+    arc = @arcs[link.edge]
+    @arcs[link.edge] = Arc { from: arc.to, to: arc.from }
+    spec end = link.neighbor
+  }
 }
 
 // Finds an edge that can be turned, to a neighbor that's one step nearer to a root.
 fn Balancer.link_toward_root(edit self, node: Int, side: Side) -> Link? {
+  proved require @has_room_for_all(), @is_in_group(node)
+  claim self == Balancer { ..old self, links_tried: @links_tried } and @has_room_for_all()
+  claim if result is some(link) { @can_step(side, link.edge, node, link.neighbor) }
+  claim every other in 0..@loads.size {
+    if (old self).has_step_left(side, other) {
+      @has_step_left(side, other) and (other != node or result is not none)
+    }
+  }
+
+  claim never panics
+  claim terminates
+
   distance = @distances[node]
   if distance <= 0 { return none }
   loop {
+    invariant self == Balancer {
+      ..old self,
+      links_tried: (old @links_tried).with_item_at(node, @links_tried[node]),
+    } and @links_tried[node] >= 0
+
+    invariant if (old self).has_step_left(side, node) { @has_step_left(side, node) }
+    decreases @links.free_at(node).size - @links_tried[node]
+
     link = try @links.free(node).get(@links_tried[node])
     is_nearer = @distances[link.neighbor] == distance - 1
     if is_nearer and side.can_turn(@arcs[link.edge], link.neighbor) { return link }
