@@ -8,10 +8,10 @@
 // to pass its load, and a light part. No edge between those needs to turn again, so each part is
 // evened out by itself, with half the range of loads.
 
-part proofs/trades
+part proofs/trades, proofs/rounds
 
 import ../orient { Arc, load }
-import ./links { Link, Links }
+import ./links { Link, Links, has_link }
 
 // A distance is a number of edges, or one of these.
 const not_in_group = -2
@@ -88,28 +88,51 @@ fn Balancer.load_range(self, group: [Int]) -> (Int, Int) {
 
 // Returns the group's light part, with loads of at most `target`, and its heavy part, with loads of
 // at least `target`. The light part holds every free edge between them.
-fn Balancer.split(edit self, group: [Int], target: Int) -> (List<Int>, List<Int>) {
-  for node in group { @distances[node] = unreached }
+fn Balancer.split(edit self, group: [Int], target: Size) -> (List<Int>, List<Int>) {
+  proved require @is_at_rest(), every node in group { @links.graph.has_node(node) }
+  claim @is_at_rest() and @only_evened(old self, group, target)
+  claim @is_split(group, target, result.0, result.1)
+  claim never panics
+  claim terminates
+
+  @mark(group, unreached)
+  spec start = self
 
   // As in Dinic's algorithm, each round uses up the shortest paths, so the next one's are longer.
   // The sides take turns, since one root can be the nearest to everything, and a round from that
   // side then moves almost nothing.
   var side = Side.givers, reached = List<Int>()
   loop {
+    invariant @is_sound() and @follows(start, target) and @is_group(group)
+    invariant every distance in @distances { distance < 0 }
+    decreases @excess(target)
+
     @measure_distances(group, side, target, edit reached)
     if reached.all(node => side.need(@loads[node], target) >= 0) { break }
-    for node in reached {
-      while side.need(@loads[node], target) < 0 and @trade(node, side, target) {}
-    }
-
-    for node in reached { @distances[node] = unreached }
+    @trade_with_all(reached, side, target)
+    @mark(reached, unreached)
     side = if side is :givers { :takers } else { :givers }
   }
 
+  proof explored_is_closed(self, side, reached)
   unreachable = group.filter(node => @distances[node] == unreached)
   reachable = group.filter(node => @distances[node] != unreached)
-  for node in group { @distances[node] = not_in_group }
+  @mark(group, not_in_group)
   if side is :givers { (unreachable, reachable) } else { (reachable, unreachable) }
+}
+
+// Gives each of these nodes that distance.
+fn Balancer.mark(edit self, nodes: [Int], distance: Int) {
+  proved require every node in nodes { 0 <= node < @distances.size }
+  claim self == Balancer { ..old self, distances: @distances }
+    and @distances.size == old @distances.size
+  claim every node, was in old @distances {
+    @distances[node] == if nodes.has(node) { distance } else { was }
+  }
+
+  claim never panics
+
+  for node in nodes { @distances[node] = distance }
 }
 
 // Sets `reached` to the roots, and then each node of the group that a path joins to one, nearest
@@ -118,11 +141,28 @@ fn Balancer.measure_distances(
   edit self,
   group: [Int],
   side: Side,
-  target: Int,
+  target: Size,
   edit reached: List<Int>,
 ) {
+  proved require @has_room_for_all(),
+    @is_group(group),
+    every distance in @distances { distance < 0 }
+  claim @only_measured(old self) and @is_measured(side, target, reached, reached.size)
+  claim @leads_to_roots(side, target)
+  claim never panics
+  claim terminates
+
   reached.clear()
-  for node in group {
+  for at, node in group {
+    invariant @only_measured(old self) and @has_reached_just(reached)
+    invariant every other, distance in @distances {
+      distance < 0 or (distance == 0 and @need_at(other, side, target) > 0)
+    }
+
+    invariant every other in group[..at] {
+      @is_reached(other) or @need_at(other, side, target) <= 0
+    }
+
     if side.need(@loads[node], target) > 0 {
       @distances[node] = 0
       reached.push(node)
@@ -130,14 +170,81 @@ fn Balancer.measure_distances(
   }
 
   var next = 0
-  while reached.get(next) is some(node) {
+  while next < reached.size {
+    invariant @only_measured(old self) and @is_measured(side, target, reached, next)
+    decreases @unreached_count() + reached.size - next
+
+    @explore(side, proof_only(target), edit reached, next)
     next += 1
-    @links_tried[node] = 0
-    for link in @links.free(node) {
-      if @distances[link.neighbor] == unreached and side.can_turn(@arcs[link.edge], node) {
-        @distances[link.neighbor] = @distances[node] + 1
-        reached.push(link.neighbor)
+  }
+}
+
+// Adds the neighbors that are one step further than the node at that position of `reached`.
+fn Balancer.explore(
+  edit self,
+  side: Side,
+  target: ProofOnly<Int>,
+  edit reached: List<Int>,
+  next: Int,
+) {
+  proved require @has_room_for_all(), @is_measured(side, target, reached, next), next < reached.size
+  claim @only_measured(old self) and @is_measured(side, target, reached, next + 1)
+  claim @unreached_count() + reached.size == (old self).unreached_count() + old reached.size
+  claim never panics
+
+  node = reached[next]
+  @links_tried[node] = 0
+  for at, link in @links.free(node) {
+    invariant @only_measured(old self) and @links_tried == (old @links_tried).with_item_at(node, 0)
+    invariant (old reached).is_prefix_of(reached) and @has_reached_just(reached)
+    invariant every other, was in old @distances {
+      @distances[other] == was or (was == unreached and 0 < @distances[other] <= next + 1)
+    }
+
+    invariant @has_steps_to_roots(side, target)
+    invariant every earlier in @links.free_at(node)[..at] {
+      not @leads_further(side, node, earlier)
+    }
+
+    invariant @unreached_count() + reached.size == (old self).unreached_count() + old reached.size
+
+    if @distances[link.neighbor] == unreached and side.can_turn(@arcs[link.edge], node) {
+      prove has_link(@links.free_at(link.neighbor), link.edge, node) by {
+        prove @links.graph.is_free_between(link.edge, link.neighbor, node)
       }
+
+      @distances[link.neighbor] = @distances[node] + 1
+      prove @can_step(side, link.edge, link.neighbor, node)
+      reached.push(link.neighbor)
+    }
+  }
+}
+
+// Makes every trade that's left in this round. There's always one, if any node could be a partner.
+fn Balancer.trade_with_all(edit self, reached: [Int], side: Side, target: Size) {
+  proved require @is_sound(),
+    @leads_to_roots(side, target),
+    every node in reached { @is_reached(node) }
+  proved require any node in reached { @need_at(node, side, target) < 0 }
+  claim @is_sound() and @follows(old self, target) and @only_lost_distances(old self)
+  claim @excess(target) < (old self).excess(target)
+  claim never panics
+  claim terminates
+
+  for at, node in reached {
+    invariant @is_sound() and @follows(old self, target) and @only_lost_distances(old self)
+    invariant @excess(target) < (old self).excess(target)
+      or (self == old self
+        and every earlier in reached[..at] { @need_at(earlier, side, target) >= 0 })
+
+    while side.need(@loads[node], target) < 0 {
+      invariant @is_sound() and @follows(old self, target) and @only_lost_distances(old self)
+      invariant @excess(target) < (old self).excess(target)
+        or (self == old self
+          and every earlier in reached[..at] { @need_at(earlier, side, target) >= 0 })
+      decreases @excess(target)
+
+      if not @trade(node, side, target) { break }
     }
   }
 }
