@@ -30,15 +30,13 @@ pub fn Graph.spread_load(self) -> Spread {
     even_spread_is_lowest(self, result, busy - 1)
   }
 
-  links = Links.new(self)
-  written = @as_written()
-  written_loads = count_loads(@node_count, written)
-  path_reversal.Balanced { arcs, levels } = path_reversal.search(links, written, written_loads)
-  if not @check_orientation(arcs) { failed_check("a direction") }
-  loads = count_loads(@node_count, arcs)
-  if not @check_levels(arcs, loads, levels) { failed_check("an even spread") }
-  proof levels_show_evenness(self, arcs, levels)
-  Spread { arcs, loads }
+  claim if @is_most_even(@written()) { result.arcs == @written() }
+  claim never panics
+  claim terminates
+
+  path_reversal.Balanced { spread, levels } = path_reversal.search(Links.new(self))
+  proof levels_show_evenness(self, spread.arcs, levels)
+  spread
 }
 
 // Returns what `spread_load` does, unless some node's load has to be above the limit.
@@ -125,32 +123,4 @@ fn Graph.checked_overload(self, is_inside: [Bool], limit: Size) -> Overload? {
   forced = @edges.count(edge => is_inside[edge.to] and (edge.is_fixed or is_inside[edge.from]))
   if forced <= limit * nodes.size { return none }
   Overload { nodes, forced, limit }
-}
-
-fn count_loads(node_count: Size, arcs: [Arc]) -> List<Int> {
-  claim result.size == node_count
-  claim every node in 0..node_count { result[node] == load(arcs, node) }
-
-  var loads = List.filled(node_count, 0)
-  for arc in arcs { loads[arc.to] += 1 }
-
-  loads
-}
-
-// Checks the evidence that `path_reversal.Balanced` describes.
-fn Graph.check_levels(self, arcs: [Arc], loads: [Int], levels: [Int]) -> Bool {
-  proved require @is_orientation(arcs), loads.size == @node_count
-  proved require every node in 0..@node_count { loads[node] == load(arcs, node) }
-  claim result == @fits_levels(arcs, levels)
-
-  if levels.size != @node_count { return false }
-  for node, level in levels {
-    if not level <= loads[node] <= level + 1 { return false }
-  }
-
-  for index, arc in arcs {
-    if not @edges[index].is_fixed and levels[arc.to] > levels[arc.from] { return false }
-  }
-
-  true
 }

@@ -82,26 +82,19 @@ internal spec fn Graph.is_free_between(self, edge: Int, a: Int, b: Int) -> Bool 
   @can_go(edge, a, b) and not @edges[edge].is_fixed
 }
 
-fn Graph.check_orientation(self, arcs: [Arc]) -> Bool {
-  claim result == @is_orientation(arcs)
-
-  if arcs.size != @edges.size { return false }
-  for index, edge in @edges {
-    arc = arcs[index]
-    is_kept = arc.from == edge.from and arc.to == edge.to
-    is_turned = arc.from == edge.to and arc.to == edge.from
-    if not is_kept and (edge.is_fixed or not is_turned) { return false }
-  }
-
-  true
-}
-
 // The searches in search/ aren't proved. What they find is checked before it's returned, and the
 // claims rest on those checks.
 fn failed_check(what: Str) -> never { panic("a bug in orient: {what} failed its check") }
 
-// Returns every edge in the direction that it was written in, which is where a search starts.
+// Every edge in the direction that it was written in.
+pub spec fn Graph.written(self) -> [Arc] {
+  @edges.map(edge => Arc { from: edge.from, to: edge.to })
+}
+
+// Returns the directions that a search starts from.
 internal fn Graph.as_written(self) -> List<Arc> {
+  claim result == @written()
+
   @edges.map(edge => Arc { from: edge.from, to: edge.to })
 }
 

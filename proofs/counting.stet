@@ -1,7 +1,7 @@
 // Lemmas about loads.
 part of orient
 
-spec fn Graph.fits_levels(self, arcs: [Arc], levels: [Int]) -> Bool {
+internal spec fn Graph.fits_levels(self, arcs: [Arc], levels: [Int]) -> Bool {
   @is_orientation(arcs)
     and levels.size == @node_count
     and (every node, level in levels { level <= load(arcs, node) <= level + 1 })

@@ -8,9 +8,9 @@
 // to pass its load, and a light part. No edge between those needs to turn again, so each part is
 // evened out by itself, with half the range of loads.
 
-part proofs/trades, proofs/rounds
+part proofs/trades, proofs/rounds, proofs/bands
 
-import ../orient { Arc, load }
+import ../orient { Arc, Graph, Spread, load }
 import ./links { Link, Links, has_link }
 
 // A distance is a number of edges, or one of these.
@@ -45,39 +45,80 @@ type Balancer {
   path: List<Link> = [],
 }
 
-// Each node's load is its level or one more, and no free edge is held by the end with the higher
-// level. That's the evidence that the spread can't be improved.
-pub data Balanced { arcs: List<Arc>, levels: List<Int> }
+// The levels are the evidence that the spread can't be improved. Each node's load is its level or
+// one more, and no free edge is held by the end with the higher level.
+pub data Balanced { spread: Spread, levels: ProofOnly<List<Int>> }
 
-pub fn search(links: Links, take arcs: List<Arc>, take loads: List<Int>) -> Balanced {
-  node_count = loads.size
-  var balancer = Balancer {
+pub fn search(links: Links) -> Balanced {
+  spec graph = links.graph
+  claim graph.fits_levels(result.spread.arcs, result.levels)
+  claim graph.has_loads(result.spread.arcs, result.spread.loads)
+  claim if graph.is_most_even(graph.written()) { result.spread.arcs == graph.written() }
+  claim never panics
+  claim terminates
+
+  var balancer = Balancer.new(links)
+  var groups: List<List<Int>> = [List.filled_by(links.graph.node_count, node => node)]
+  spec var bands = Bands.first(graph)
+  while groups.pop() is some(group) {
+    invariant balancer.links == links and bands.fit(balancer, groups)
+    invariant if graph.is_most_even(graph.written()) { balancer.arcs == graph.written() }
+    decreases bands.work_left()
+
+    proof last_group_is_in_range(bands, balancer, groups, group)
+    (lightest, heaviest) = balancer.load_range(group)
+    if heaviest - lightest <= 1 {
+      proof settling_fits(bands, balancer, groups, group, lightest, heaviest)
+      spec bands = bands.after_settling(lightest)
+      continue
+    }
+
+    spec before = balancer
+    target = (lightest + heaviest) / 2
+    (light, heavy) = balancer.split(group, target)
+    proof even_stays(before, balancer, group, target)
+    proof split_fits(bands, before, balancer, groups, group, target, light, heavy)
+    spec bands = bands.after_split(target, heavy)
+    groups.push(light)
+    groups.push(heavy)
+  }
+
+  proof all_have_levels(bands, balancer)
+  Balancer { arcs, loads, .. } = take balancer
+  Balanced { spread: Spread { arcs, loads }, levels: proof_only(bands.levels) }
+}
+
+// Starts with each edge as it was written.
+fn Balancer.new(links: Links) -> Balancer {
+  claim result.links == links and result.arcs == links.graph.written() and result.is_at_rest()
+  claim never panics
+
+  node_count = links.graph.node_count
+  arcs = links.graph.as_written()
+  var loads = List.filled(node_count, 0)
+  for done, arc in arcs {
+    invariant links.graph.has_loads(arcs[..done], loads)
+
+    loads[arc.to] += 1
+  }
+
+  Balancer {
     links,
     arcs,
     loads,
     distances: List.filled(node_count, not_in_group),
     links_tried: List.filled(node_count, 0),
   }
-
-  var levels = List.filled(node_count, 0)
-  var groups: List<List<Int>> = [List.filled_by(node_count, node => node)]
-  while groups.pop() is some(group) {
-    if group.is_empty() { continue }
-    (lightest, heaviest) = balancer.load_range(group)
-    if heaviest - lightest <= 1 {
-      for node in group { levels[node] = lightest }
-    } else {
-      (light, heavy) = balancer.split(group, (lightest + heaviest) / 2)
-      groups.push(light)
-      groups.push(heavy)
-    }
-  }
-
-  Balanced { arcs: take balancer.arcs, levels }
 }
 
+// Returns the group's least and greatest loads, which are both 0 if it's empty.
 fn Balancer.load_range(self, group: [Int]) -> (Int, Int) {
-  var lightest = @loads[group[0]], heaviest = lightest
+  proved require every node in group { 0 <= node < @loads.size }
+  claim @has_range(group, result.0, result.1) and (not group.is_empty() or result == (0, 0))
+  claim never panics
+
+  first = group.first() else return (0, 0)
+  var lightest = @loads[first], heaviest = lightest
   for node in group {
     lightest = min(lightest, @loads[node])
     heaviest = max(heaviest, @loads[node])
