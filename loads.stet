@@ -2,6 +2,7 @@
 // point to it, whether their edges are free or fixed.
 part of orient
 
+import ./search/crowd
 import ./search/path_reversal
 
 // An arc for each edge, and the load of each node.
@@ -23,7 +24,7 @@ Overload is Shown {
 // Gives each edge a direction, so that the busiest node's load is as low as it can be, then the
 // next busiest's, and so on. If the edges are that even as they're written, none is turned.
 pub fn Graph.spread_load(self) -> Spread {
-  claim @is_even_spread(result)
+  claim @is_even_spread(result) and @has_no_relief(result.arcs)
 
   // Whatever directions are chosen instead, someone is at least as busy as the busiest is here.
   claim every busy in result.loads { @must_exceed(busy - 1) } by {
@@ -36,20 +37,26 @@ pub fn Graph.spread_load(self) -> Spread {
 
   path_reversal.Balanced { spread, levels } = path_reversal.search(Links.new(self))
   proof levels_show_evenness(self, spread.arcs, levels)
+  proof levels_leave_no_relief(self, spread.arcs, levels)
   spread
 }
 
 // Returns what `spread_load` does, unless some node's load has to be above the limit.
 pub fn Graph.spread_load_within(self, limit: Size) -> Spread fails Overload {
-  claim if succeeds { @is_even_spread(result) }
+  claim if succeeds { @is_even_spread(result) and result == @spread_load() }
   claim if succeeds {
     every node in 0..@node_count { load(result.arcs, node) <= limit }
   }
 
   claim if fails Overload(overload) { overload.limit == limit and @is_overload(overload) }
 
+  // A refusal names a busiest node of the even spread, and just those that it could pass load to.
+  claim if fails Overload(overload) { @is_crowd_of_a_busiest(@spread_load(), overload.nodes) }
+
   // Nobody is turned away whose limit could have been met.
   claim fails == @must_exceed(limit)
+  claim never panics
+  claim terminates
 
   spread = @spread_load()
   busiest = spread.loads.find_max_by(amount => amount) else return spread
@@ -57,12 +64,22 @@ pub fn Graph.spread_load_within(self, limit: Size) -> Spread fails Overload {
 
   // The nodes that the busiest could pass load to are all within one of it, or it would have. And
   // they hold no edge that they could pass to anyone else.
-  links = Links.new(self)
-  crowd = trail.search(@node_count, links, spread.arcs, busiest, :against, edge => @is_free(edge))
-  fail @checked_overload(crowd.is_reached, limit) else failed_check("an overload")
+  nodes = crowd.search(Links.new(self), spread.arcs, busiest)
+  proof crowd_is_overloaded(self, spread.arcs, busiest, nodes, limit)
+  fail Overload { nodes, forced: @count_forced(nodes), limit }
 }
 
-fn Graph.is_free(self, edge: Int) -> Bool { not @edges[edge].is_fixed }
+fn Graph.count_forced(self, nodes: [Int]) -> Int {
+  proved require @is_node_set(nodes)
+  claim result == @edges.count(edge => edge.is_forced_on(nodes))
+  claim never panics
+
+  var is_inside = List.filled(@node_count, false)
+  for node in nodes { is_inside[node] = true }
+
+  prove every node, flag in is_inside { flag == nodes.has(node) }
+  @edges.count(edge => is_inside[edge.to] and (edge.is_fixed or is_inside[edge.from]))
+}
 
 pub spec fn load(arcs: [Arc], node: Int) -> Int { arcs.count(arc => arc.to == node) }
 
@@ -115,12 +132,35 @@ pub proof fn Graph.overload_is_forced(self, overload: Overload, arcs: [Arc]) {
   claim arcs.count(arc => overload.nodes.has(arc.to)) >= overload.forced
 }
 
-fn Graph.checked_overload(self, is_inside: [Bool], limit: Size) -> Overload? {
-  claim if result is some(overload) { overload.limit == limit and @is_overload(overload) }
+// The arcs of the free edges.
+pub spec fn Graph.free_arcs(self, arcs: [Arc]) -> [Arc] {
+  range_list(0, min(arcs.size, @edges.size))
+    .filter(edge => not @edges[edge].is_fixed)
+    .map(edge => arcs[edge])
+}
 
-  if is_inside.size != @node_count { return none }
-  nodes = members(is_inside)
-  forced = @edges.count(edge => is_inside[edge.to] and (edge.is_fixed or is_inside[edge.from]))
-  if forced <= limit * nodes.size { return none }
-  Overload { nodes, forced, limit }
+// Whether reversing some path of free edges would move a unit of load from one node to the other.
+pub spec fn Graph.can_pass_load(self, arcs: [Arc], giver: Int, taker: Int) -> Bool {
+  has_route(@free_arcs(arcs), taker, giver)
+}
+
+// Whether no node could pass load to one that has at least two fewer.
+pub spec fn Graph.has_no_relief(self, arcs: [Arc]) -> Bool {
+  every giver in 0..@node_count {
+    every taker in 0..@node_count {
+      if @can_pass_load(arcs, giver, taker) { load(arcs, taker) >= load(arcs, giver) - 1 }
+    }
+  }
+}
+
+// Whether these are all the nodes that the giver could pass load to, and no others.
+pub spec fn Graph.is_crowd_of(self, arcs: [Arc], giver: Int, nodes: [Int]) -> Bool {
+  @is_node_set(nodes)
+    and every node in 0..@node_count { nodes.has(node) == @can_pass_load(arcs, giver, node) }
+}
+
+pub spec fn Graph.is_crowd_of_a_busiest(self, spread: Spread, nodes: [Int]) -> Bool {
+  any busiest, top in spread.loads {
+    (every amount in spread.loads { amount <= top }) and @is_crowd_of(spread.arcs, busiest, nodes)
+  }
 }

@@ -3,10 +3,9 @@
 
 pub module
 
-part reachability, loads, proofs/routes, proofs/counting
+part reachability, loads, proofs/routes, proofs/counting, proofs/passing
 
 import ./search/links { Links }
-import ./search/trail
 
 // A link between two nodes. A fixed edge has to run from `from` to `to`, and a free one may be
 // given either direction.
@@ -81,10 +80,6 @@ internal spec fn Graph.can_go(self, edge: Int, from: Int, to: Int) -> Bool {
 internal spec fn Graph.is_free_between(self, edge: Int, a: Int, b: Int) -> Bool {
   @can_go(edge, a, b) and not @edges[edge].is_fixed
 }
-
-// The searches in search/ aren't proved. What they find is checked before it's returned, and the
-// claims rest on those checks.
-fn failed_check(what: Str) -> never { panic("a bug in orient: {what} failed its check") }
 
 // Every edge in the direction that it was written in.
 pub spec fn Graph.written(self) -> [Arc] {

@@ -109,8 +109,6 @@ fn Links.runs(self, node: Int, first: Int, last: Int) -> [Link] {
   @links[@starts[run_of(node, first)]..@starts[run_of(node, last) + 1]]
 }
 
-pub fn Links.all(self, node: Int) -> [Link] { @runs(node, fixed_out, fixed_in) }
-
 pub fn Links.free(self, node: Int) -> [Link] {
   require 0 <= node < @graph.node_count
   claim result == @free_at(node)
