@@ -16,7 +16,7 @@ pub data Overload { nodes: List<Int>, forced: Int, limit: Int }
 Overload is Shown {
   fn text(self) -> Text {
     edges = @forced.with_noun("edge")
-    room = (@limit * @nodes.size).with_commas()
+    room = "{i128(@limit) * @nodes.size}".with_commas()
     "{describe(@nodes)} must take {edges}, but a limit of {@limit} each allows {room}"
   }
 }

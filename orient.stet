@@ -3,6 +3,11 @@
 
 pub module
 
+// Every graph gets an answer. These lines also cover the modules in search/, and any later call.
+must not panic
+must terminate
+must be proved
+
 part reachability, loads, proofs/routes, proofs/counting, proofs/passing
 
 import ./search/links { Links }

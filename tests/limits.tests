@@ -48,6 +48,11 @@ test "a limit of 0 is met only where there are no edges" {
 expect "{Overload { nodes: [1, 2], forced: 3, limit: 1 }}"
   == "nodes 1, 2 must take 3 edges, but a limit of 1 each allows 2"
 
+test "an overload that a caller has built can be printed, however large its limit is" {
+  overload = Overload { nodes: [1, 2], forced: 3, limit: Int.max_value() }
+  expect "{overload}".ends_with("each allows 18,446,744,073,709,551,614")
+}
+
 // Whether these are a busiest node and all the nodes that it could pass load to, and no others.
 fn is_crowd_of_a_busiest(graph: Graph, nodes: [Int]) -> Bool {
   spread = graph.spread_load()
