@@ -110,7 +110,7 @@ fn Links.runs(self, node: Int, first: Int, last: Int) -> [Link] {
 }
 
 pub fn Links.free(self, node: Int) -> [Link] {
-  require 0 <= node < @graph.node_count
+  proved require @graph.has_node(node)
   claim result == @free_at(node)
   claim never panics
 
@@ -119,7 +119,7 @@ pub fn Links.free(self, node: Int) -> [Link] {
 
 // The edges by which someone could leave the node.
 pub fn Links.exits(self, node: Int) -> [Link] {
-  require 0 <= node < @graph.node_count
+  proved require @graph.has_node(node)
   claim result == @exits_at(node)
   claim never panics
 
@@ -128,7 +128,7 @@ pub fn Links.exits(self, node: Int) -> [Link] {
 
 // How many more fixed edges enter the node than leave it.
 pub fn Links.fixed_surplus(self, node: Int) -> Int {
-  require 0 <= node < @graph.node_count
+  proved require @graph.has_node(node)
   claim result
     == @graph.edges.count(edge => edge.is_fixed and edge.to == node)
       - @graph.edges.count(edge => edge.is_fixed and edge.from == node)
