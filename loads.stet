@@ -23,7 +23,7 @@ Overload is Shown {
 
 // Gives each edge a direction, so that the busiest node's load is as low as it can be, then the
 // next busiest's, and so on. If the edges are that even as they're written, none is turned.
-pub fn Graph.spread_load(self) -> Spread {
+pub fn Graph.spread_load(self) -> Spread uses nothing {
   claim @is_even_spread(result) and @has_no_relief(result.arcs)
 
   // Whatever directions are chosen instead, someone is at least as busy as the busiest is here.
@@ -42,7 +42,7 @@ pub fn Graph.spread_load(self) -> Spread {
 }
 
 // Returns what `spread_load` does, unless some node's load has to be above the limit.
-pub fn Graph.spread_load_within(self, limit: Size) -> Spread fails Overload {
+pub fn Graph.spread_load_within(self, limit: Size) -> Spread fails Overload uses nothing {
   claim if succeeds { @is_even_spread(result) and result == @spread_load() }
   claim if succeeds {
     every node in 0..@node_count { load(result.arcs, node) <= limit }

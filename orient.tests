@@ -1,3 +1,6 @@
+import sim
+import tasks
+
 test "a graph keeps its edges in order, with its loops and repeats" {
   edges: List<Edge> = [Edge.free(0, 1), Edge.fixed(1, 0), Edge.free(0, 1), Edge.free(2, 2)]
   graph = Graph.new(4, edges)
@@ -9,6 +12,14 @@ test "the first edge that leaves the graph is named" {
   stray = each(Edge.free(0, node), Edge.free(node, 0), Edge.fixed(1, node), Edge.fixed(node, 1))
   edges: List<Edge> = [Edge.free(0, 1), stray, Edge.free(7, 7)]
   expect Graph.new(2, edges) fails NoSuchNode(problem) and problem == NoSuchNode { edge: 1, node }
+}
+
+test "a negative node count or limit is the caller's mistake, and panics" {
+  sim.allow_panics(2)
+  negative = each(-1, Int.min_value())
+  graph = Graph.new(1, [])
+  expect tasks.isolated(() => Graph.new(negative, [])) fails tasks.StopReport
+  expect tasks.isolated(() => graph.spread_load_within(negative)) fails tasks.StopReport
 }
 
 expect Graph.new(0, [Edge.free(0, 0)]) fails NoSuchNode { edge: 0, node: 0 }

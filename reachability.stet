@@ -21,7 +21,7 @@ Obstacle is Shown {
 
 // Gives each edge a direction, so that there's a route from every node to every other. It takes
 // time and memory in proportion to the size of the graph.
-pub fn Graph.keep_reachable(self) -> List<Arc> fails Obstacle {
+pub fn Graph.keep_reachable(self) -> List<Arc> fails Obstacle uses nothing {
   claim if succeeds { @is_orientation(result) and @is_all_reachable(result) }
   claim if fails :bridge(bridge) { @is_bridge(bridge) and not bridge.side.has(0) }
   claim if fails :no_way_out(group) { @has_no_way_out(group) }
