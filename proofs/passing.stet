@@ -55,8 +55,8 @@ proof fn crowd_is_overloaded(graph: Graph, arcs: [Arc], giver: Int, nodes: [Int]
   require graph.is_crowd_of(arcs, giver, nodes), nodes.has(giver), graph.is_closed(arcs, nodes)
   claim graph.edges.count(edge => edge.is_forced_on(nodes)) > limit * nodes.size
 
+  // The edges that are forced on these nodes are just those that they hold.
   prove every edge, arc in arcs { graph.edges[edge].is_forced_on(nodes) == nodes.has(arc.to) }
-  prove graph.edges.count(edge => edge.is_forced_on(nodes)) == arcs.count(arc => nodes.has(arc.to))
 
   full_nodes_hold(arcs, nodes, limit, giver)
 }
@@ -71,7 +71,6 @@ proof fn full_nodes_hold(arcs: [Arc], nodes: [Int], limit: Int, giver: Int) {
   last = nodes.last() else return
   rest = nodes[..nodes.size - 1]
   full_nodes_hold(arcs, rest, limit, giver)
-  prove every node: Int { nodes.has(node) == (rest.has(node) or node == last) }
   prove arcs.count(arc => nodes.has(arc.to))
     == arcs.count(arc => rest.has(arc.to)) + load(arcs, last)
 }

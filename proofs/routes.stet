@@ -22,12 +22,6 @@ internal proof fn one_step(arcs: [Arc], from: Int, to: Int) {
 internal proof fn route_stays(arcs: [Arc], more: [Arc], from: Int, to: Int) {
   require every arc in arcs { more.has(arc) }
   claim if has_route(arcs, from, to) { has_route(more, from, to) }
-
-  prove every route: Route {
-    if route.leads(arcs, from, to) { has_route(more, from, to) }
-  } by {
-    route_shows(more, route, from, to)
-  }
 }
 
 internal proof fn routes_join(arcs: [Arc], from: Int, via: Int, to: Int) {

@@ -92,7 +92,6 @@ fn Search.check_can_turn(self, entrance: Int) fails Obstacle {
   if not is_fixed and @visit.fixed_surplus != 0 { return }
 
   branch = @branch()
-  prove not branch.has(0)
   proof branch_is_shut(self, branch)
   if is_fixed { fail :no_way_out(branch) }
   proof surplus_counts_ways_in(self)

@@ -62,7 +62,6 @@ pub fn search(links: Links) -> Balanced {
   spec var bands = Bands.first(graph)
   while groups.pop() is some(group) {
     invariant balancer.links == links and bands.fit(balancer, groups)
-    invariant if graph.is_most_even(graph.written()) { balancer.arcs == graph.written() }
     decreases bands.work_left()
 
     proof last_group_is_in_range(bands, balancer, groups, group)
@@ -194,14 +193,10 @@ fn Balancer.measure_distances(
   claim terminates
 
   reached.clear()
-  for at, node in group {
+  for node in group {
     invariant @only_measured(old self) and @has_reached_just(reached)
     invariant every other, distance in @distances {
       distance < 0 or (distance == 0 and @need_at(other, side, target) > 0)
-    }
-
-    invariant every other in group[..at] {
-      @is_reached(other) or @need_at(other, side, target) <= 0
     }
 
     if side.need(@loads[node], target) > 0 {
@@ -212,6 +207,7 @@ fn Balancer.measure_distances(
 
   var next = 0
   while next < reached.size {
+    // `reached` is also the queue, and those before `next` have been explored.
     invariant @only_measured(old self) and @is_measured(side, target, reached, next)
     decreases @unreached_count() + reached.size - next
 
@@ -236,7 +232,6 @@ fn Balancer.explore(
   node = reached[next]
   @links_tried[node] = 0
   for at, link in @links.free(node) {
-    invariant @only_measured(old self) and @links_tried == (old @links_tried).with_item_at(node, 0)
     invariant (old reached).is_prefix_of(reached) and @has_reached_just(reached)
     invariant every other, was in old @distances {
       @distances[other] == was or (was == unreached and 0 < @distances[other] <= next + 1)
@@ -247,15 +242,12 @@ fn Balancer.explore(
       not @leads_further(side, node, earlier)
     }
 
-    invariant @unreached_count() + reached.size == (old self).unreached_count() + old reached.size
-
     if @distances[link.neighbor] == unreached and side.can_turn(@arcs[link.edge], node) {
       prove has_link(@links.free_at(link.neighbor), link.edge, node) by {
         prove @links.graph.is_free_between(link.edge, link.neighbor, node)
       }
 
       @distances[link.neighbor] = @distances[node] + 1
-      prove @can_step(side, link.edge, link.neighbor, node)
       reached.push(link.neighbor)
     }
   }
@@ -375,7 +367,6 @@ fn Balancer.reverse_path(edit self, side: Side, partner: Int, root: Int) {
       @arcs[edge] == arc or (@is_in_group(arc.from) and @is_in_group(arc.to))
     }
 
-    proof turning_moves_a_load(@arcs, link.edge)
     arc = @arcs[link.edge]
     @arcs[link.edge] = Arc { from: arc.to, to: arc.from }
     spec end = link.neighbor

@@ -106,8 +106,6 @@ proof fn last_group_is_in_range(bands: Bands, state: Balancer, rest: [List<Int>]
   claim bands.marks.size == rest.size + 2
     and bands.slots.size == bands.levels.size == state.loads.size
   claim every node, slot in bands.slots { (slot == rest.size) == group.has(node) }
-
-  prove (rest + [group])[rest.size] == group
 }
 
 proof fn settling_fits(
@@ -124,10 +122,6 @@ proof fn settling_fits(
   require state.has_range(group, lightest, heaviest), heaviest - lightest <= 1
   claim bands.after_settling(lightest).fit(state, rest)
   claim bands.after_settling(lightest).work_left() < bands.work_left()
-
-  last_group_is_in_range(bands, state, rest, group)
-  prove group.is_empty() or bands.marks[rest.size] <= lightest <= bands.top()
-  prove every slot, other in rest { (rest + [group])[slot] == other }
 }
 
 proof fn split_fits(
@@ -151,19 +145,10 @@ proof fn split_fits(
 
   last_group_is_in_range(bands, before, rest, group)
   prove bands.marks[rest.size] < target < bands.top()
-  prove every slot, other in rest {
-    (rest + [group])[slot] == other and (rest + [light, heavy])[slot] == other
-  }
 
-  prove (rest + [light, heavy])[rest.size] == light
-    and (rest + [light, heavy])[rest.size + 1] == heavy
   next = bands.after_split(target, heavy)
   prove every edge, arc in after.arcs {
     after.links.graph.edges[edge].is_fixed or next.is_no_higher(arc.to, arc.from)
-  } by {
-    prove after.links.graph.edges[edge].allows(arc)
-      and after.links.graph.edges[edge].allows(before.arcs[edge])
-    prove after.links.graph.is_free_between(edge, arc.from, arc.to)
   }
 }
 
@@ -180,13 +165,10 @@ proof fn even_stays(before: Balancer, after: Balancer, group: [Int], target: Int
     0 <= target <= Int.max_value()
   claim if before.links.graph.is_most_even(before.arcs) { after.arcs == before.arcs }
 
-  excess_of_loads(before.links.graph, before.arcs, before.loads, target)
   excess_of_loads(before.links.graph, after.arcs, after.loads, target)
 }
 
 proof fn excess_of_loads(graph: Graph, arcs: [Arc], loads: [Int], mark: Int) {
   require graph.has_loads(arcs, loads)
   claim graph.excess(arcs, mark) == loads.sum(amount => max(amount - mark, 0))
-
-  prove loads == range_list(0, graph.node_count).map(node => load(arcs, node))
 }

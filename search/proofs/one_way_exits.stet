@@ -54,11 +54,6 @@ proof fn surplus_counts_ways_in(state: Search) {
   graph = state.links.graph
   low = state.rank(state.visit.node)
   prove state.visit.fixed_surplus == surplus(graph, state.ranks, low, state.visited)
-  prove every index, edge in graph.edges {
-    if edge.is_fixed and state.is_in_branch(edge.from) { state.is_in_branch(edge.to) }
-  } by {
-    prove graph.can_go(index, edge.from, edge.to)
-  }
 
   closed_surplus(graph, state.ranks, low, state.visited)
 }
@@ -90,11 +85,6 @@ proof fn branch_is_shut(state: Search, branch: [Int]) {
     }
   } by {
     exits_are_all_known(state)
-    prove branch.has(edge.from) == state.is_in_branch(edge.from)
-    prove branch.has(edge.to) == state.is_in_branch(edge.to)
-    prove state.links.graph.edges[index].allows(state.arcs[index])
-    prove state.links.graph.can_go(index, edge.from, edge.to)
-    prove edge.is_fixed or state.links.graph.can_go(index, edge.to, edge.from)
   }
 }
 

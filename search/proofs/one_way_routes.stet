@@ -112,10 +112,6 @@ proof fn ways_stay(before: Search, after: Search) {
   claim every from: Int, to: Int {
     if before.has_way(from, to) { after.has_way(from, to) }
   } by {
-    prove every edge, arc in before.arcs {
-      if before.is_settled(arc) { after.is_settled(after.arcs[edge]) }
-    }
-
     route_stays(
       before.arcs.filter(arc => before.is_settled(arc)),
       after.arcs.filter(arc => after.is_settled(arc)),
@@ -155,8 +151,6 @@ proof fn first_ways(state: Search) {
   } by {
     empty_way(state, node)
   }
-
-  prove state.has_ways_up(0, 0, 1)
 }
 
 // Whether this is the state just after going down that link.
@@ -214,7 +208,6 @@ proof fn ways_after_passing(before: Search, after: Search, link: Link) {
   claim after.has_its_ways()
 
   prove every node: Int { after.is_finished(node) == before.is_finished(node) }
-  prove after.follows(before)
 
   ways_stay(before, after)
   prove after.has_ways_in()
@@ -244,12 +237,6 @@ proof fn one_more_finished(before: Search, after: Search, entrance: Int) {
   }
 
   claim after.follows(before)
-
-  prove every visit in before.path { before.rank(visit.node) < before.rank(before.visit.node) } by {
-    prove before.visit_at(before.path.size) == before.visit
-  }
-
-  prove not before.is_finished(after.visit.node)
 }
 
 proof fn sealed_after_finishing(before: Search, after: Search, entrance: Int) {
@@ -298,18 +285,6 @@ proof fn shares_merge(state: Search, parent: Visit, child: Visit) {
 
   spec lowest = min(parent.lowest_rank, child.lowest_rank)
   claim state.has_ways_up(parent.node, lowest, state.visited)
-
-  top = state.rank(parent.node)
-  prove every from in 0..state.ranks.size {
-    if lowest <= state.rank(from) < state.rank(child.node) {
-      state.has_way_to_ranks(from, lowest, top)
-    }
-  } by {
-    empty_way(state, from)
-  }
-
-  prove state.has_way_to_ranks(child.node, lowest, top)
-  prove state.has_way_to_ranks(parent.node, lowest, lowest)
 }
 
 // The entrance leads to the finished node. If that was turned, some fixed edge leads into its
@@ -350,15 +325,13 @@ proof fn ways_reach_everywhere(state: Search) {
     state.visited == state.ranks.size
   claim state.links.graph.is_all_reachable(state.arcs)
 
-  prove every rank in state.ranks { rank != unvisited }
-  prove state.visit_at(0) == state.visit
   prove state.has_ways_up(0, 0, state.visited)
   prove every node in 0..state.ranks.size { state.has_way(node, 0) }
-  prove every node in 0..state.ranks.size { node == 0 or state.is_finished(node) }
   prove every node in 0..state.ranks.size { state.has_way(0, node) }
   prove every from in 0..state.ranks.size {
     every to in 0..state.ranks.size { has_route(state.arcs, from, to) }
   } by {
+    // Anyone can go by way of node 0.
     ways_join(state, from, 0, to)
     route_stays(state.arcs.filter(arc => state.is_settled(arc)), state.arcs, from, to)
   }

@@ -110,9 +110,5 @@ proof fn explored_is_closed(state: Balancer, side: Side, reached: [Int]) {
         not (state.is_reached(arc.from) and state.distances[arc.to] == unreached)
       }
     }
-  } by {
-    prove state.links.graph.is_free_between(edge, arc.to, arc.from)
-    prove has_link(state.links.free_at(arc.to), edge, arc.from)
-    prove has_link(state.links.free_at(arc.from), edge, arc.to)
   }
 }

@@ -99,13 +99,3 @@ spec fn Balancer.is_path(self, side: Side, partner: Int, end: Int) -> Bool {
         and @distances[link.neighbor] == @distances[partner] - at
     }
 }
-
-proof fn turning_moves_a_load(arcs: [Arc], edge: Int) {
-  require 0 <= edge < arcs.size
-
-  spec arc = arcs[edge]
-  claim every node: Int {
-    load(arcs.with_item_at(edge, Arc { from: arc.to, to: arc.from }), node)
-      == load(arcs, node) - Int(node == arc.to) + Int(node == arc.from)
-  }
-}
