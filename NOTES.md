@@ -12,12 +12,13 @@
 4. No other choice of directions spreads the incoming edges more evenly.
 5. Nobody is given more edges than the limit.
 6. A limit is refused only when it can't be met, and the refusal names a set of nodes that's forced to take more edges than it allows.
+7. Every graph gets directions or a refusal. No call panics or runs forever.
 
 ## Other rules
 - An edge may join a node to itself, and adds one to that node's load. Several edges may join the same two nodes, and two such edges aren't a bridge.
 - A graph with no nodes, or just one, counts as all reachable.
 - A refusal names one obstacle, which needn't be the only one or the smallest. Another may appear once it's mended.
-- A bridge's `side` is the one without node 0. A fixed edge that's the only link is reported as a group with no way out.
+- A bridge's `side` is the one without node 0. A fixed edge that's the only link is reported as a group with no way out, unless another obstacle is named instead.
 - If nobody can get into some nodes, the group with no way out may be all the others.
 - An overload names a busiest node and all the nodes that it could pass load to.
 - If the edges are as even as they can be in the directions that they're written in, none is turned.

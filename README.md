@@ -42,24 +42,49 @@ A refusal lists its nodes in rising order, and prints as a short message.
 - `Overload { nodes, forced, limit }` names nodes that must take `forced` edges between them, which is more than `limit` each. Those are the edges with both ends among them, and the fixed edges that point in.
 
 ## What's proved
-The searches in search/ aren't proved. What they find is **checked on every call**, and it's proved that whatever passes those checks, and so whatever you get, keeps these rules:
+The searches themselves are proved, so nothing below rests on a check at run time.
+
+**Every graph gets an answer.** Each call ends, and none panics, as long as there's enough memory. The same graph always gets the same answer.
+
+Directions
 - Each edge gets exactly one direction, and a fixed edge keeps its own.
+- `Graph.new` accepts just those lists of edges whose ends are all in the graph, and keeps them as they were. Otherwise it names the first edge with an end outside the graph, and that end.
+
+Reachability
 - After `keep_reachable`, there's a route from every node to every other.
 - An obstacle is a real bridge or a real group with no way out, and then no choice of directions would have worked.
-- A spread's `loads` are the true counts. No other directions give a lower top load, or put less load in total above any mark that you choose.
-- No load is above the limit, and a limit is refused only if no directions meet it. The nodes that a refusal names get at least `forced` edges under any directions, which is more than the limit allows them.
+- A bridge's `side` is the one without node 0.
+- A graph in which a fixed edge is the only link is refused, and that edge is never called a bridge. The refusal is a group with no way out, unless it names another edge that's a bridge.
 
-It's also proved that `Graph.new` accepts just those lists of edges whose ends are all in the graph, and keeps them as they were.
+Loads
+- A spread's `loads` are the true counts. No other directions give a lower top load, or put less load in total above any mark that you choose.
+- If the edges are that even as they're written, none is turned.
+- A limit that's met doesn't change the spread, and no load is above it. A limit is refused only if no directions meet it.
+- The nodes that a refusal names get at least `forced` edges under any directions, which is more than the limit allows them. They're a busiest node of `spread_load`'s answer and all the nodes that it could pass load to, and no others.
+
+The claims are on the four calls, in orient.stet, reachability.stet and loads.stet. The reasons are in proofs/ and search/proofs/.
+
+### Where the proofs stop
+- They say that a call ends, but not how soon, or in how much memory. Memory grows with the node count as well as the edges, so limit a count that comes from outside.
+- A negative node count or limit is **checked at run time**, as it's passed, and panics in the caller.
+- `stet add` still reports 8 loops that may not terminate, since it doesn't read claims. Each is proved to end, which `stet prove deps` confirms. A function of yours that calls the package can `claim terminates` and `claim never panics`. But a `must terminate` or `must not panic` line in your program doesn't use a package's proofs, and rejects these calls.
 
 ## What's only tested
-A search that went wrong would panic, and never return a wrong answer. That every call ends, and ends without a panic, is only tested. The tests compare each call with a trial of all possible directions, on every graph of three nodes and up to four edges and on small random ones, and they run larger graphs too. Also only tested are the messages, which edge a `NoSuchNode` names, that a limit doesn't change the spread, and that edges which are as even as they can be aren't turned.
+- That the spread is also the best when loads are compared from the busiest node down. That follows from the rule about marks, but isn't a claim.
+- Which group is named when a fixed edge is the only link. If nothing else is in the way, it's the side that the edge points to.
+- The wording of messages, and that `Edge.free` and `Edge.fixed` make the edges that they say.
+- Speed.
+
+The tests also compare each call with a trial of all possible directions, on every graph of three nodes and up to four edges and on small random ones. That would catch a claim which says the wrong thing.
 
 ## Speed
 `keep_reachable` takes time in proportion to the graph's size. The load calls run rounds of path reversal, and each round takes about that long. Nothing recurses, and only memory limits a graph's size.
 
-These are the slowest of the ten shapes in test/large.stet, on one core, with the checks included:
+These are the slowest of the ten shapes in test/large.stet, on one core:
 
 | Edges | `keep_reachable` | `spread_load` | Memory |
 |-|-|-|-|
-| About 1 million | 0.3 s | 1.3 s | 160 MB |
-| About 10 million | 5 s | 15 s | 1.4 GB |
+| About 1 million | 0.1 s | 0.7 s | 170 MB |
+| About 10 million | 1.6 s | 10 s | 1.4 GB |
+
+That test fails if either call goes over its limit on any shape, at about a million edges. A limit is three or more times the usual time, and is scaled to the machine by timing a sort. Other shapes may still make the load calls grow faster than the graph.
