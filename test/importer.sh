@@ -16,9 +16,18 @@ must terminate
 
 import local/orient { Edge, Graph }
 
+// Makes every call, and words every refusal, on a graph that the prover knows nothing about.
 fn main() {
-  graph = Graph.new(2, [Edge.free(0, 1)]) catch _ { return }
-  _ = graph.keep_reachable() catch _ {}
+  [count, limit, a, b, c, d] = Env.args().filter_map(arg => arg.to_int()) else return
+  node_count = Size.of(count) else return
+  graph = Graph.new(node_count, [Edge.free(a, b), Edge.fixed(c, d)]) catch stray {
+    _ = "{stray}"
+    return
+  }
+
+  _ = graph.keep_reachable() catch obstacle { _ = "{obstacle}" }
+  _ = graph.spread_load()
+  _ = graph.spread_load_within(Size.of(limit) else return) catch overload { _ = "{overload}" }
 }
 END
 
