@@ -67,7 +67,7 @@ The claims are on the four calls, in orient.stet, reachability.stet and loads.st
 ### Where the proofs stop
 - They say that a call ends, but not how soon, or in how much memory. Memory grows with the node count as well as the edges, so limit a count that comes from outside.
 - A negative node count or limit is **checked at run time**, as it's passed, and panics in the caller.
-- `stet add` still reports 8 loops that may not terminate, since it doesn't read claims. Each is proved to end, which `stet prove deps` confirms. A function of yours that calls the package can `claim terminates` and `claim never panics`. But a `must terminate` or `must not panic` line in your program doesn't use a package's proofs, and rejects these calls.
+- `stet add` still reports 8 loops that may not terminate, since it doesn't read claims. Each is proved to end, which `stet prove deps` confirms. A program that calls the package can say `must terminate` and `must not panic`.
 
 ## What's only tested
 - That the spread is also the best when loads are compared from the busiest node down. That follows from the rule about marks, but isn't a claim.

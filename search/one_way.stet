@@ -82,7 +82,7 @@ pub fn search(links: Links) -> List<Arc> fails Obstacle {
 
 // Fails unless turning the entrance around would leave a way into the branch that's shut in.
 fn Search.check_can_turn(self, entrance: Int) fails Obstacle {
-  proved require @is_done_here(), @is_shut_in(), @visit.entrance == entrance
+  proved require @is_done_here(), @has_no_exit(), @visit.entrance == entrance
   claim if succeeds { @can_turn(entrance) }
   claim if fails :bridge(bridge) { @links.graph.is_bridge(bridge) and not bridge.side.has(0) }
   claim if fails :no_way_out(group) { @links.graph.has_no_way_out(group) }
@@ -154,7 +154,7 @@ fn Search.pass(edit self, link: Link) {
 // Goes back up from a node whose exits have all been tried.
 fn Search.finish(edit self, entrance: Int) {
   proved require @is_sound(), @exits_left() == 0, @visit.entrance == entrance
-  proved require if @is_shut_in() { @can_turn(entrance) }
+  proved require if @has_no_exit() { @can_turn(entrance) }
   claim @links == old @links and @is_sound()
   claim @visited == old @visited and @path.size < old @path.size
 

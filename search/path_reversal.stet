@@ -342,8 +342,7 @@ fn Balancer.reverse_path(edit self, side: Side, partner: Int, root: Int) {
   claim self == Balancer { ..old self, arcs: @arcs, path: [] }
     and @links.graph.is_orientation(@arcs)
   claim every node in 0..@loads.size {
-    load(@arcs, node)
-      == load(old @arcs, node) + side.step() * (Int(node == root) - Int(node == partner))
+    load(@arcs, node) == load(old @arcs, node) + side.change_at(node, root, partner)
   }
 
   claim every edge, arc in old @arcs {
@@ -359,8 +358,7 @@ fn Balancer.reverse_path(edit self, side: Side, partner: Int, root: Int) {
       and @links.graph.is_orientation(@arcs)
     invariant @is_path(side, partner, end)
     invariant every node in 0..@loads.size {
-      load(@arcs, node)
-        == load(old @arcs, node) + side.step() * (Int(node == root) - Int(node == end))
+      load(@arcs, node) == load(old @arcs, node) + side.change_at(node, root, end)
     }
 
     invariant every edge, arc in old @arcs {

@@ -1,5 +1,6 @@
 #!/bin/sh
 # Adds the package to a new program that may neither panic nor loop forever, and proves that program.
+# If this fails, look for a claim in search/ that calls ordinary code, and give it a spec function.
 set -eu
 
 package=$PWD

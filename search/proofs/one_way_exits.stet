@@ -45,7 +45,7 @@ proof fn exits_are_all_known(state: Search) {
 
 // No fixed edge leaves a branch that's shut in, so its surplus is the number that enter it.
 proof fn surplus_counts_ways_in(state: Search) {
-  require state.is_done_here(), state.visit.lowest_rank == state.rank(state.visit.node)
+  require state.is_done_here(), state.has_no_exit()
   claim (state.visit.fixed_surplus != 0) == any edge in state.links.graph.edges {
     edge.is_fixed and state.is_in_branch(edge.to) and not state.is_in_branch(edge.from)
   }
@@ -74,7 +74,7 @@ proof fn closed_surplus(graph: Graph, ranks: [Int], low: Int, end: Int) {
 
 // Only the entrance could lead out of a branch that's shut in, in the words of the obstacles.
 proof fn branch_is_shut(state: Search, branch: [Int]) {
-  require state.is_done_here(), state.visit.lowest_rank == state.rank(state.visit.node)
+  require state.is_done_here(), state.has_no_exit()
   require state.is_branch(branch)
   claim state.links.graph.is_node_set(branch)
   claim every index, edge in state.links.graph.edges {
@@ -93,6 +93,9 @@ spec fn Search.is_branch(self, nodes: [Int]) -> Bool {
     and (every node in nodes { @links.graph.has_node(node) })
     and every node in 0..@links.graph.node_count { nodes.has(node) == @is_in_branch(node) }
 }
+
+// What `is_shut_in` returns.
+spec fn Search.has_no_exit(self) -> Bool { @visit.lowest_rank == @rank(@visit.node) }
 
 spec fn Search.can_turn(self, entrance: Int) -> Bool {
   @links.graph.edges.get(entrance) is some(edge) and not edge.is_fixed and @visit.fixed_surplus != 0

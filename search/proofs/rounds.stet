@@ -24,7 +24,7 @@ spec fn Balancer.has_reached_all_roots(self, side: Side, target: Int) -> Bool {
 spec fn Balancer.leads_further(self, side: Side, node: Int, link: Link) -> Bool {
   @distances.get(link.neighbor) == unreached
     and @arcs.get(link.edge) is some(arc)
-    and side.can_turn(arc, node)
+    and side.would_move(arc, node)
 }
 
 spec fn Balancer.is_explored(self, side: Side, node: Int) -> Bool {

@@ -27,6 +27,17 @@ spec fn Balancer.need_at(self, node: Int, side: Side, target: Int) -> Int {
   if side is :givers { amount - target } else { target - amount }
 }
 
+// What `Side.can_turn` returns.
+spec fn Side.would_move(self, arc: Arc, near: Int) -> Bool {
+  if self is :givers { arc.to == near } else { arc.to != near }
+}
+
+// How a node's load changes when a path between a root and `end` is reversed.
+spec fn Side.change_at(self, node: Int, root: Int, end: Int) -> Int {
+  (giver, taker) = if self is :givers { (root, end) } else { (end, root) }
+  Int(node == taker) - Int(node == giver)
+}
+
 // The load above the target. Each trade lowers it, so they have to end.
 spec fn Balancer.excess(self, target: Int) -> Int {
   claim result >= 0
@@ -65,7 +76,7 @@ spec fn Balancer.can_step(self, side: Side, edge: Int, far: Int, near: Int) -> B
     and @is_in_group(far)
     and @is_in_group(near)
     and 0 <= @distances[near] == @distances[far] - 1
-    and side.can_turn(@arcs[edge], near)
+    and side.would_move(@arcs[edge], near)
 }
 
 spec fn Balancer.has_step_left(self, side: Side, node: Int) -> Bool {
