@@ -13,8 +13,8 @@ test "a limit that can just be met is met" {
 }
 
 test "a generous limit is no excuse for unfairness" {
-  expect graph_of(2, List.filled(4, Edge.free(0, 1))).spread_load_within(each(4, 1 << 56)).loads
-    == [2, 2]
+  limit = each(4, 1 << 56, Int.max_value())
+  expect graph_of(2, List.filled(4, Edge.free(0, 1))).spread_load_within(limit).loads == [2, 2]
 }
 
 test "a refusal names the nodes that are short of room, and not those that are only full" {
