@@ -85,6 +85,14 @@ test "small random graphs are refused just the limits that no orientation meets"
   check_against_every_orientation(model.random_graph(edit rng, 1 + rng.below(6), rng.below(11)))
 }
 
+test "any limit from the top load up is met, with the same spread" (seed: u32, number: Int) {
+  var rng = random.new(seed)
+  graph = model.random_graph(edit rng, 1 + rng.below(6), rng.below(11))
+  spread = graph.spread_load()
+  limit = max(number, model.busiest_first(spread.loads)[0])
+  expect graph.spread_load_within(limit) == spread
+}
+
 test "in larger random graphs, one less than the top load is refused" (seed: u32) {
   var rng = random.new(seed)
   node_count = 1 + rng.below(60)
