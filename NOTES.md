@@ -24,4 +24,4 @@
 - If the edges are as even as they can be in the directions that they're written in, none is turned.
 - The same graph always gets the same answer.
 - A message names at most eight nodes. The failure's fields have them all.
-- A negative node count or limit is the caller's mistake, and panics.
+- A negative node count or limit is the caller's mistake, and panics. So is a node count above 2^56. No limit is too large.

@@ -66,7 +66,7 @@ The claims are on the four calls, in orient.stet, reachability.stet and loads.st
 
 ### Where the proofs stop
 - They say that a call ends, but not how soon, or in how much memory. Memory grows with the node count as well as the edges, so limit a count that comes from outside.
-- A negative node count or limit is **checked at run time**, as it's passed, and panics in the caller.
+- A node count has to be a `Size`, from 0 to 2^56, and a limit has to be a `Limit`, which is any Int from 0 up. Each is **checked at run time**, as it's passed, and any other number panics in the caller. Test one that comes from outside with `Size.of` or `Limit.of`.
 - `stet add` still reports 8 loops that may not terminate, since it doesn't read claims. Each is proved to end, which `stet prove deps` confirms. A program that calls the package can say `must terminate` and `must not panic`.
 
 ## What's only tested

@@ -8,6 +8,9 @@ import ./search/path_reversal
 // An arc for each edge, and the load of each node.
 pub data Spread { arcs: List<Arc>, loads: List<Int> }
 
+// The most load that any one node may be given.
+pub type Limit = Int where it >= 0
+
 // Why a limit can't be met: these nodes have to take `forced` edges between them, which is more
 // than `limit` each. Those are the edges with both ends among them, and the fixed edges that point
 // in. The nodes are listed in rising order.
@@ -42,7 +45,7 @@ pub fn Graph.spread_load(self) -> Spread uses nothing {
 }
 
 // Returns what `spread_load` does, unless some node's load has to be above the limit.
-pub fn Graph.spread_load_within(self, limit: Size) -> Spread fails Overload uses nothing {
+pub fn Graph.spread_load_within(self, limit: Limit) -> Spread fails Overload uses nothing {
   claim if succeeds { @is_even_spread(result) and result == @spread_load() }
   claim if succeeds {
     every node in 0..@node_count { load(result.arcs, node) <= limit }

@@ -15,7 +15,7 @@ cat > src/main.stet <<'END'
 must not panic
 must terminate
 
-import local/orient { Edge, Graph }
+import local/orient { Edge, Graph, Limit }
 
 // Makes every call, and words every refusal, on a graph that the prover knows nothing about.
 fn main() {
@@ -28,7 +28,7 @@ fn main() {
 
   _ = graph.keep_reachable() catch obstacle { _ = "{obstacle}" }
   _ = graph.spread_load()
-  _ = graph.spread_load_within(Size.of(limit) else return) catch overload { _ = "{overload}" }
+  _ = graph.spread_load_within(Limit.of(limit) else return) catch overload { _ = "{overload}" }
 }
 END
 
