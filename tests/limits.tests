@@ -48,6 +48,9 @@ test "a limit of 0 is met only where there are no edges" {
 expect "{Overload { nodes: [1, 2], forced: 3, limit: 1 }}"
   == "nodes 1, 2 must take 3 edges, but a limit of 1 each allows 2"
 
+expect "{Overload { nodes: [1, 2], forced: 5_000, limit: 2_000 }}"
+  == "nodes 1, 2 must take 5,000 edges, but a limit of 2,000 each allows 4,000"
+
 test "an overload that a caller has built can be printed, however large its limit is" {
   overload = Overload { nodes: [1, 2], forced: 3, limit: Int.max_value() }
   expect "{overload}".ends_with("each allows 18,446,744,073,709,551,614")
