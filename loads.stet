@@ -20,7 +20,7 @@ Overload is Shown {
   fn text(self) -> Text {
     edges = @forced.with_noun("edge")
     room = "{i128(@limit) * @nodes.size}".with_commas()
-    "{describe(@nodes)} must take {edges}, but a limit of {@limit} each allows {room}"
+    "{describe(@nodes)} must take {edges}, but a limit of {@limit.with_commas()} each allows {room}"
   }
 }
 
