@@ -48,6 +48,7 @@ The searches themselves are proved, so nothing below rests on a check at run tim
 
 Directions
 - Each edge gets exactly one direction, and a fixed edge keeps its own.
+- `Edge.free` and `Edge.fixed` make the edges that they say.
 - `Graph.new` accepts just those lists of edges whose ends are all in the graph, and keeps them as they were. Otherwise it names the first edge with an end outside the graph, and that end.
 
 Reachability
@@ -72,7 +73,7 @@ The claims are on the four calls, in orient.stet, reachability.stet and loads.st
 ## What's only tested
 - That the spread is also the best when loads are compared from the busiest node down. That follows from the rule about marks, but isn't a claim.
 - Which group is named when a fixed edge is the only link. If nothing else is in the way, it's the side that the edge points to.
-- The wording of messages, and that `Edge.free` and `Edge.fixed` make the edges that they say.
+- The wording of messages.
 - Speed.
 
 The tests also compare each call with a trial of all possible directions, on every graph of three nodes and up to four edges and on small random ones. That would catch a claim which says the wrong thing.

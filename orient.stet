@@ -16,9 +16,18 @@ import ./search/links { Links }
 // given either direction.
 pub data Edge { from: Int, to: Int, is_fixed: Bool }
 
-pub fn Edge.free(a: Int, b: Int) -> Edge { Edge { from: a, to: b, is_fixed: false } }
+pub fn Edge.free(a: Int, b: Int) -> Edge {
+  claim result.from == a and result.to == b and not result.is_fixed
 
-pub fn Edge.fixed(from: Int, to: Int) -> Edge { Edge { from, to, is_fixed: true } }
+  Edge { from: a, to: b, is_fixed: false }
+}
+
+pub fn Edge.fixed(from: Int, to: Int) -> Edge {
+  // It can only ever point the way that the caller said.
+  claim result.is_fixed and every arc: Arc { result.allows(arc) == (arc == Arc { from, to }) }
+
+  Edge { from, to, is_fixed: true }
+}
 
 // An edge with its direction. An answer has one for each edge, in the order of the edges.
 pub data Arc { from: Int, to: Int }
