@@ -58,7 +58,7 @@ Reachability
 - A graph in which a fixed edge is the only link is refused, and that edge is never called a bridge. The refusal is a group with no way out, unless it names another edge that's a bridge.
 
 Loads
-- A spread's `loads` are the true counts. No other directions give a lower top load, or put less load in total above any mark that you choose.
+- A spread's `loads` are the true counts. No other directions give a lower top load, do better when loads are compared from the busiest node down, or put less load in total above any mark that you choose.
 - If the edges are that even as they're written, none is turned.
 - A limit that's met doesn't change the spread, and no load is above it. A limit is refused only if no directions meet it.
 - The nodes that a refusal names get at least `forced` edges under any directions, which is more than the limit allows them. They're a busiest node of `spread_load`'s answer and all the nodes that it could pass load to, and no others.
@@ -71,7 +71,6 @@ The claims are on the four calls, in orient.stet, reachability.stet and loads.st
 - `stet add` still reports 8 loops that may not terminate, since it doesn't read claims. Each is proved to end, which `stet prove deps` confirms. A program that calls the package can say `must terminate` and `must not panic`.
 
 ## What's only tested
-- That the spread is also the best when loads are compared from the busiest node down. That follows from the rule about marks, but isn't a claim.
 - Which group is named when a fixed edge is the only link. If nothing else is in the way, it's the side that the edge points to.
 - The wording of messages.
 - Speed.

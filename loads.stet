@@ -34,6 +34,9 @@ pub fn Graph.spread_load(self) -> Spread uses nothing {
     even_spread_is_lowest(self, result, busy - 1)
   }
 
+  // The same goes for the next busiest, if the busiest are equal, and so on.
+  claim @is_best_from_the_top(result.arcs) by { even_is_best_from_the_top(self, result.arcs) }
+
   claim if @is_most_even(@written()) { result.arcs == @written() }
   claim never panics
   claim terminates
@@ -99,6 +102,28 @@ pub spec fn Graph.excess(self, arcs: [Arc], mark: Int) -> Int {
 pub spec fn Graph.is_most_even(self, arcs: [Arc]) -> Bool {
   every other: List<Arc>, mark: Int {
     if @is_orientation(other) { @excess(arcs, mark) <= @excess(other, mark) }
+  }
+}
+
+pub spec fn Graph.count_with_load(self, arcs: [Arc], amount: Int) -> Int {
+  range_list(0, @node_count).count(node => load(arcs, node) == amount)
+}
+
+// Whether two choices of directions give each load above the mark to as many nodes.
+pub spec fn Graph.are_tied_above(self, arcs: [Arc], other: [Arc], mark: Int) -> Bool {
+  every amount: Int {
+    if amount > mark {
+      @count_with_load(arcs, amount) == @count_with_load(other, amount)
+    }
+  }
+}
+
+// Whether any other choice of directions has more nodes at the highest load where the two differ.
+pub spec fn Graph.is_best_from_the_top(self, arcs: [Arc]) -> Bool {
+  every other: List<Arc>, mark: Int {
+    if @is_orientation(other) and @are_tied_above(arcs, other, mark) {
+      @count_with_load(arcs, mark) <= @count_with_load(other, mark)
+    }
   }
 }
 

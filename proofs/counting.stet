@@ -71,3 +71,42 @@ proof fn even_spread_is_lowest(graph: Graph, spread: Spread, limit: Int) {
 
   prove graph.excess(spread.arcs, limit) > 0
 }
+
+// Where two spreads first differ, the one with more nodes has more excess above the next mark down.
+proof fn even_is_best_from_the_top(graph: Graph, arcs: [Arc]) {
+  require graph.is_orientation(arcs), graph.is_most_even(arcs)
+  claim graph.is_best_from_the_top(arcs)
+
+  prove every other: List<Arc>, mark: Int {
+    if graph.is_orientation(other) and graph.are_tied_above(arcs, other, mark) {
+      graph.count_with_load(arcs, mark) <= graph.count_with_load(other, mark)
+    }
+  } by {
+    tied_excess(graph, arcs, other, mark)
+    lower_mark(graph, arcs, mark)
+    lower_mark(graph, other, mark)
+  }
+}
+
+spec fn count_above(graph: Graph, arcs: [Arc], mark: Int) -> Int {
+  range_list(0, graph.node_count).count(node => load(arcs, node) > mark)
+}
+
+proof fn lower_mark(graph: Graph, arcs: [Arc], mark: Int) {
+  claim count_above(graph, arcs, mark - 1)
+    == count_above(graph, arcs, mark) + graph.count_with_load(arcs, mark)
+  claim graph.excess(arcs, mark - 1)
+    == graph.excess(arcs, mark) + count_above(graph, arcs, mark - 1)
+}
+
+proof fn tied_excess(graph: Graph, arcs: [Arc], other: [Arc], mark: Int) {
+  require arcs.size == other.size, graph.are_tied_above(arcs, other, mark)
+  decreases arcs.size - mark
+  claim graph.excess(arcs, mark) == graph.excess(other, mark)
+  claim count_above(graph, arcs, mark) == count_above(graph, other, mark)
+
+  if mark >= arcs.size { return }
+  tied_excess(graph, arcs, other, mark + 1)
+  lower_mark(graph, arcs, mark + 1)
+  lower_mark(graph, other, mark + 1)
+}
