@@ -21,6 +21,8 @@ table Shape | load_sorts: Int {
   corridor  | 60
   tails     | 130
   stairs    | 500
+  funnel    | 150
+  cable     | 200
 }
 
 // `busiest` is the lowest possible top load, where that's known.
@@ -142,6 +144,23 @@ fn sample(shape: Shape, size: Size) -> Sample {
       }
 
       Sample { graph: graph_of(edges), can_reach_all: true }
+    }
+    // A grid whose edges are all written toward the middle. The shortest paths to its rim get in
+    // each other's way, though there's room for many longer ones.
+    :funnel => {
+      width = (size / 2).isqrt()
+      edges = grid(width, width).map(edge => {
+        place = if edge.to == edge.from + 1 { edge.to % width } else { edge.to / width }
+        if place < width / 2 { edge } else { Edge.free(edge.to, edge.from) }
+      })
+
+      Sample { graph: graph_of(edges), can_reach_all: true, busiest: 2 }
+    }
+    // A chain of equally thick links, all written the same way.
+    :cable => Sample {
+      graph: graph_of(List.filled_by(side * side, i => Edge.free(i / side, i / side + 1))),
+      can_reach_all: true,
+      busiest: side,
     }
   }
 }
