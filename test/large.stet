@@ -9,6 +9,7 @@ const default_edge_count = 1_000_000
 // the call took at the default size, when the limit was set. Searching from the busy nodes alone
 // would take about 400 on `tails`.
 const reachability_sorts = 100
+const rewritten_load_sorts = 400
 
 table Shape | load_sorts: Int {
   ring      | 250
@@ -165,6 +166,39 @@ fn sample(shape: Shape, size: Size) -> Sample {
   }
 }
 
+// The same graph, with each free edge written toward a node that's drawn at random. That changes
+// nothing about the problem, but leaves load a long way from where it has to go.
+fn rewritten(graph: Graph, edit rng: random.Rng) -> Graph {
+  distances = distances_from(graph, rng.below(graph.node_count))
+  graph_of(graph.edges.map(edge => {
+    is_away = not edge.is_fixed and distances[edge.from] < distances[edge.to]
+    if is_away { Edge.free(edge.to, edge.from) } else { edge }
+  }))
+}
+
+const too_far = Int.max_value()
+
+fn distances_from(graph: Graph, start: Int) -> List<Int> {
+  var neighbors = List.filled(graph.node_count, List<Int>())
+  for edge in graph.edges {
+    neighbors[edge.from].push(edge.to)
+    neighbors[edge.to].push(edge.from)
+  }
+
+  var distances = List.filled(graph.node_count, too_far), queue = Deque<Int>()
+  distances[start] = 0
+  queue.push_back(start)
+  while queue.pop_front() is some(node) {
+    for neighbor in neighbors[node] {
+      if distances[neighbor] != too_far { continue }
+      distances[neighbor] = distances[node] + 1
+      queue.push_back(neighbor)
+    }
+  }
+
+  distances
+}
+
 fn can_reach_all(graph: Graph) -> Bool {
   _ = graph.keep_reachable() catch _ { return false }
   true
@@ -205,9 +239,13 @@ fn is_fast(title: Str, graph: Graph, max_sorts: Int, call: fn()) -> Bool {
   false
 }
 
-fn is_on_time(shape: Shape, graph: Graph) -> Bool {
+fn is_on_time(shape: Shape, graph: Graph, edit rng: random.Rng) -> Bool {
+  inward = rewritten(graph, edit rng)
   is_fast("reachability", graph, reachability_sorts, () => { _ = can_reach_all(graph) })
     and is_fast("loads", graph, shape.load_sorts, () => { _ = graph.spread_load() })
+    and is_fast("loads, rewritten,", inward, rewritten_load_sorts, () => {
+      _ = inward.spread_load()
+    })
 }
 
 fn is_right(expected: Sample) -> Bool {
@@ -226,6 +264,7 @@ fn main() -> u8 {
     else => return 2
   }
 
+  var rng = random.new(7)
   for shape in Shape.all {
     expected = sample(shape, size)
     graph = expected.graph
@@ -235,7 +274,7 @@ fn main() -> u8 {
       return 1
     }
 
-    if not is_on_time(shape, graph) {
+    if not is_on_time(shape, graph, edit rng) {
       Log.line("a call on {shape.name} is too slow")
       return 1
     }
