@@ -8,7 +8,7 @@
 // to pass its load, and a light part. No edge between those needs to turn again, so each part is
 // evened out by itself, with half the range of loads.
 
-part proofs/trades, proofs/rounds, proofs/bands
+part detours, proofs/trades, proofs/rounds, proofs/bands
 
 import ../orient { Arc, Graph, Spread, load }
 import ./links { Link, Links, has_link }
@@ -16,6 +16,12 @@ import ./links { Link, Links, has_link }
 // A distance is a number of edges, or one of these.
 const not_in_group = -2
 const unreached = -1
+
+// Shortest paths can get in each other's way, so that each round moves almost nothing. A split that
+// lasts into these rounds therefore takes detours too. Most are over sooner. A detour can open new
+// short paths, so the later rounds do without, which keeps Dinic's bound on their number.
+const first_detour_round = 8
+const last_detour_round = 64
 
 // A round searches from the nodes that are above the target, or from those that are below it. The
 // two are mirror images, and the nodes that it starts from are its *roots*.
@@ -141,7 +147,7 @@ fn Balancer.split(edit self, group: [Int], target: Size) -> (List<Int>, List<Int
   // As in Dinic's algorithm, each round uses up the shortest paths, so the next one's are longer.
   // The sides take turns, since one root can be the nearest to everything, and a round from that
   // side then moves almost nothing.
-  var side = Side.givers, reached = List<Int>()
+  var side = Side.givers, reached = List<Int>(), round = 1
   loop {
     invariant @is_sound() and @follows(start, target) and @is_group(group)
     invariant every distance in @distances { distance < 0 }
@@ -152,6 +158,10 @@ fn Balancer.split(edit self, group: [Int], target: Size) -> (List<Int>, List<Int
     @trade_with_all(reached, side, target)
     @mark(reached, unreached)
     side = if side is :givers { :takers } else { :givers }
+    if round <= last_detour_round {
+      if round >= first_detour_round { @trade_by_detours(group, side, target) }
+      round += 1
+    }
   }
 
   proof explored_is_closed(self, side, reached)
@@ -293,10 +303,29 @@ fn Balancer.trade(edit self, partner: Int, side: Side, target: Size) -> Bool {
   claim terminates
 
   root = @find_root(partner, side, target) else return false
+  @trade_along_path(side, partner, root, proof_only(target))
+  true
+}
+
+fn Balancer.trade_along_path(
+  edit self,
+  side: Side,
+  partner: Int,
+  root: Int,
+  target: ProofOnly<Int>,
+) {
+  proved require @has_room_for_all(),
+    @links.graph.has_loads(@arcs, @loads),
+    @is_path(side, partner, root)
+  proved require @need_at(partner, side, target) < 0 < @need_at(root, side, target)
+  claim @is_sound() and @follows(old self, target) and @distances == old @distances
+  claim @excess(target) < (old self).excess(target)
+  claim never panics
+  claim terminates
+
   @reverse_path(side, partner, root)
   @loads[root] += side.step()
   @loads[partner] -= side.step()
-  true
 }
 
 // Sets `path` to a shortest one from the partner to a root, and returns that root.

@@ -52,12 +52,27 @@ test "small random graphs get the most even of all orientations" (seed: u32) {
   check_against_every_orientation(model.random_graph(edit rng, 1 + rng.below(6), rng.below(11)))
 }
 
+fn check_no_path_helps(graph: Graph) {
+  spread = graph.spread_load()
+  expect model.is_orientation(graph, spread.arcs)
+  expect spread.loads == model.loads_of(graph.node_count, spread.arcs)
+  expect not model.can_be_improved(graph, spread.arcs)
+}
+
 test "in larger random graphs, no path is left that would help" (seed: u32) {
   var rng = random.new(seed)
   node_count = 1 + rng.below(60)
-  graph = model.random_graph(edit rng, node_count, rng.below(6 * node_count))
-  spread = graph.spread_load()
-  expect model.is_orientation(graph, spread.arcs)
-  expect spread.loads == model.loads_of(node_count, spread.arcs)
-  expect not model.can_be_improved(graph, spread.arcs)
+  check_no_path_helps(model.random_graph(edit rng, node_count, rng.below(6 * node_count)))
+}
+
+// Load has far to go along these, so many of them last into the rounds that take detours.
+test "in thick chains, no path is left that would help" (seed: u32) {
+  var rng = random.new(seed), edges = List<Edge>()
+  (length, thickness) = (20 + rng.below(20), 20 + rng.below(20))
+  for node in 0..length {
+    edges.extend(List.filled(thickness, Edge.free(node, node + 1)))
+  }
+
+  graph = graph_of(length + 1, edges + model.random_graph(edit rng, length + 1, rng.below(4)).edges)
+  check_no_path_helps(graph)
 }

@@ -69,6 +69,15 @@ spec fn Balancer.only_lost_distances(self, before: Balancer) -> Bool {
   }
 }
 
+// Whether the arcs, the loads and the group are as they were.
+spec fn Balancer.only_searched(self, before: Balancer) -> Bool {
+  @links == before.links
+    and @arcs == before.arcs
+    and @loads == before.loads
+    and @has_room_for_all()
+    and every node in 0..@distances.size { @is_in_group(node) == before.is_in_group(node) }
+}
+
 // Whether the edge can be turned, and leads from `far` to a node that's one step nearer to a root.
 spec fn Balancer.can_step(self, side: Side, edge: Int, far: Int, near: Int) -> Bool {
   0 <= edge < @arcs.size
