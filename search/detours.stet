@@ -19,7 +19,6 @@ fn Balancer.trade_by_detours(edit self, group: [Int], side: Side, target: Size) 
     invariant @is_sound() and @follows(old self, target)
 
     while side.need(@loads[node], target) < 0 {
-      invariant @is_sound() and @follows(old self, target)
       decreases @excess(target)
 
       if not @trade_by_detour(node, side, target) { break }
@@ -96,7 +95,6 @@ fn Balancer.link_to_unreached(edit self, node: Int, side: Side) -> Link? {
   claim terminates
 
   loop {
-    invariant self == Balancer { ..old self, links_tried: @links_tried } and @has_room_for_all()
     decreases @links.free_at(node).size - @links_tried[node]
 
     link = try @links.free(node).get(@links_tried[node])

@@ -247,15 +247,12 @@ fn Balancer.explore(
       @distances[other] == was or (was == unreached and 0 < @distances[other] <= next + 1)
     }
 
-    invariant @has_steps_to_roots(side, target)
     invariant every earlier in @links.free_at(node)[..at] {
       not @leads_further(side, node, earlier)
     }
 
     if @distances[link.neighbor] == unreached and side.can_turn(@arcs[link.edge], node) {
-      prove has_link(@links.free_at(link.neighbor), link.edge, node) by {
-        prove @links.graph.is_free_between(link.edge, link.neighbor, node)
-      }
+      prove has_link(@links.free_at(link.neighbor), link.edge, node)
 
       @distances[link.neighbor] = @distances[node] + 1
       reached.push(link.neighbor)
@@ -345,7 +342,6 @@ fn Balancer.find_root(edit self, partner: Int, side: Side, target: Size) -> Int?
 
   var node = partner
   while side.need(@loads[node], target) <= 0 {
-    invariant @links == old @links and @arcs == old @arcs and @loads == old @loads
     invariant @has_room_for_all() and @only_lost_distances(old self)
     invariant @is_path(side, partner, node)
     invariant if must_find { @leads_to_roots(side, target) and @distances[node] >= 0 }
@@ -388,10 +384,6 @@ fn Balancer.reverse_path(edit self, side: Side, partner: Int, root: Int) {
     invariant @is_path(side, partner, end)
     invariant every node in 0..@loads.size {
       load(@arcs, node) == load(old @arcs, node) + side.change_at(node, root, end)
-    }
-
-    invariant every edge, arc in old @arcs {
-      @arcs[edge] == arc or (@is_in_group(arc.from) and @is_in_group(arc.to))
     }
 
     arc = @arcs[link.edge]
