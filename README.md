@@ -68,7 +68,7 @@ The claims are on the four calls, in orient.stet, reachability.stet and loads.st
 ### Where the proofs stop
 - They say that a call ends, but not how soon, or in how much memory. Memory grows with the node count as well as the edges, so limit a count that comes from outside.
 - A node count has to be a `Size`, from 0 to 2^56, and a limit has to be a `Limit`, which is any Int from 0 up. Each is **checked at run time**, as it's passed, and any other number panics in the caller. Test one that comes from outside with `Size.of` or `Limit.of`.
-- `stet add` still reports 8 loops that may not terminate, since it doesn't read claims. Each is proved to end, which `stet prove deps` confirms. A program that calls the package can say `must terminate` and `must not panic`.
+- `stet add` still reports loops that may not terminate, since it doesn't read claims. Each is proved to end, which `stet prove deps` confirms. A program that calls the package can say `must terminate` and `must not panic`.
 
 ## What's only tested
 - Which group is named when a fixed edge is the only link. If nothing else is in the way, it's the side that the edge points to.
@@ -80,11 +80,13 @@ The tests also compare each call with a trial of all possible directions, on eve
 ## Speed
 `keep_reachable` takes time in proportion to the graph's size. The load calls run rounds of path reversal, and each round takes about that long. Nothing recurses, and only memory limits a graph's size.
 
-These are the slowest of the ten shapes in test/large.stet, on one core:
+These are the slowest of the twelve shapes in test/large.stet, on one core:
 
 | Edges | `keep_reachable` | `spread_load` | Memory |
 |-|-|-|-|
-| About 1 million | 0.1 s | 0.7 s | 170 MB |
-| About 10 million | 1.6 s | 10 s | 1.4 GB |
+| About 1 million | 0.2 s | 1 s | 170 MB |
+| About 10 million | 2.6 s | 18 s | 1.4 GB |
 
-That test fails if either call goes over its limit on any shape, at about a million edges. A limit is three or more times the usual time, and is scaled to the machine by timing a sort. Other shapes may still make the load calls grow faster than the graph.
+That test fails if either call goes over its limit on any shape, at about a million edges. It times `spread_load` again with each shape's free edges written toward a random node. A limit is three or more times the usual time, and is scaled to the machine by timing a sort.
+
+On other shapes the load calls can grow faster than the graph, since the number of rounds can grow with the square root of the edges. The slowest that we know is a square grid with an extra fixed edge into each node of its two diagonals. At a million edges it takes about 4 s, or 25 s if its nodes and edges are numbered at random. So give nearby nodes nearby numbers where you can.
