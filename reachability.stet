@@ -41,10 +41,12 @@ pub fn Graph.keep_reachable(self) -> List<Arc> fails Obstacle uses nothing {
   claim never panics
   claim terminates
 
-  one_way.search(Links.new(self)) catch obstacle {
+  found = one_way.search(Links.new(self), :refuse) catch obstacle {
     proof obstacle_is_hopeless(self, obstacle)
     fail obstacle
   }
+
+  take found.arcs
 }
 
 // The nodes that someone passes through, from first to last.

@@ -3,7 +3,8 @@
 // Each free edge points the way that the search first meets it: down to a new node, or back up to
 // an ancestor. A *branch* is a node and all that the search found from it. When a finished branch
 // has no way out, the edge that led into it is turned around, which leaves fixed edges as the only
-// way in. That can fail in two ways: the edge is fixed, or there is no other way in.
+// way in. That can fail in two ways: the edge is fixed, or there is no other way in. In the second
+// case the edge is a bridge, and the caller may have the search keep it two-way and carry on.
 
 part proofs/one_way_path, proofs/one_way_exits, proofs/one_way_routes
 
@@ -30,6 +31,7 @@ const unvisited = -1
 type Search {
   links: read Links,
   arcs: List<Arc>,
+  bridges: List<Int> = [],
   // A node's rank is the number of nodes that were visited before it.
   ranks: List<Int>,
   visited: Int,
@@ -41,9 +43,14 @@ type Search {
 // What's true between any two moves. Each part has a file in proofs/.
 spec fn Search.is_sound(self) -> Bool { @is_on_a_path() and @knows_its_exits() and @has_its_ways() }
 
-pub fn search(links: Links) -> List<Arc> fails Obstacle {
-  claim if succeeds {
-    links.graph.is_orientation(result) and links.graph.is_all_reachable(result)
+pub type AtBridge = refuse | keep_two_way
+
+// An arc for each edge, and the edges that have to stay two-way whatever their arcs say.
+pub data Found { arcs: List<Arc>, bridges: List<Int> }
+
+pub fn search(links: Links, at_bridge: AtBridge) -> Found fails Obstacle {
+  claim if succeeds and at_bridge == :refuse {
+    links.graph.is_orientation(result.arcs) and links.graph.is_all_reachable(result.arcs)
   }
 
   claim if fails :bridge(bridge) { links.graph.is_bridge(bridge) and not bridge.side.has(0) }
@@ -52,7 +59,7 @@ pub fn search(links: Links) -> List<Arc> fails Obstacle {
   claim terminates
 
   node_count = links.graph.node_count
-  if node_count == 0 { return [] }
+  if node_count == 0 { return Found { arcs: [], bridges: [] } }
 
   var state = Search.new(links)
   loop {
@@ -65,7 +72,14 @@ pub fn search(links: Links) -> List<Arc> fails Obstacle {
     }
 
     entrance = state.visit.entrance else break
-    if state.is_shut_in() { state.check_can_turn(entrance) }
+    if state.is_shut_in() {
+      if at_bridge == :keep_two_way and state.is_only_way_in(entrance) {
+        state.bridges.push(entrance)
+      } else {
+        state.check_can_turn(entrance)
+      }
+    }
+
     state.finish(entrance)
   }
 
@@ -77,7 +91,7 @@ pub fn search(links: Links) -> List<Arc> fails Obstacle {
   }
 
   proof ways_reach_everywhere(state)
-  take state.arcs
+  Found { arcs: take state.arcs, bridges: take state.bridges }
 }
 
 // Fails unless turning the entrance around would leave a way into the branch that's shut in.
@@ -171,6 +185,11 @@ fn Search.finish(edit self, entrance: Int) {
 
 // Whether the current branch has no way out so far, unless by its entrance.
 fn Search.is_shut_in(self) -> Bool { @visit.lowest_rank == @ranks[@visit.node] }
+
+// Whether the entrance of a branch that's shut in is free, and no other edge leads in.
+fn Search.is_only_way_in(self, entrance: Int) -> Bool {
+  not @links.graph.edges[entrance].is_fixed and @visit.fixed_surplus == 0
+}
 
 // Returns the nodes of the current branch.
 fn Search.branch(self) -> List<Int> {
