@@ -1,5 +1,6 @@
 // Turns two-way links into one-way links, either keeping everything reachable or spreading the
-// incoming edges evenly, and names what stands in the way.
+// incoming edges evenly, and names what stands in the way. It can also plan a whole site, with
+// short trips, leaving two-way just the links that have to be.
 
 pub module
 
@@ -8,7 +9,7 @@ must not panic
 must terminate
 must be proved
 
-part reachability, loads, proofs/routes, proofs/counting, proofs/passing
+part reachability, loads, site_plan, proofs/routes, proofs/counting, proofs/passing
 
 import ./search/links { Links }
 

@@ -40,7 +40,7 @@ pub fn all_orientations(graph: Graph) -> List<List<Arc>> {
   all
 }
 
-fn directions(edge: Edge) -> List<Arc> {
+pub fn directions(edge: Edge) -> List<Arc> {
   forward = Arc { from: edge.from, to: edge.to }
   if edge.is_fixed { [forward] } else { [forward, Arc { from: edge.to, to: edge.from }] }
 }
@@ -50,7 +50,12 @@ pub fn is_orientation(graph: Graph, arcs: [Arc]) -> Bool {
 }
 
 pub fn everyone_gets_everywhere(node_count: Size, arcs: [Arc]) -> Bool {
-  for start in 0..node_count {
+  routes(node_count, arcs).all(reached => reached.size == node_count)
+}
+
+// The nodes that each node has a route to.
+pub fn routes(node_count: Size, arcs: [Arc]) -> List<Set<Int>> {
+  List.filled_by(node_count, start => {
     var reached = Set.of([start]), size_before = 0
     while reached.size > size_before {
       size_before = reached.size
@@ -59,10 +64,31 @@ pub fn everyone_gets_everywhere(node_count: Size, arcs: [Arc]) -> Bool {
       }
     }
 
-    if reached.size < node_count { return false }
+    reached
+  })
+}
+
+pub fn routes_today(graph: Graph) -> List<Set<Int>> {
+  routes(graph.node_count, graph.edges.flat_map(directions))
+}
+
+// Whether each direction of the edge would lose a route, with the other edges left as they are.
+pub fn needs_both_ways(graph: Graph, index: Int) -> Bool {
+  directions(graph.edges[index]).all(arc => {
+    var edges = copy graph.edges
+    edges[index] = Edge.fixed(arc.from, arc.to)
+    routes_today(graph_of(graph.node_count, edges)) != routes_today(graph)
+  })
+}
+
+pub fn zones(graph: Graph) -> List<List<Int>> {
+  today = routes_today(graph)
+  var all = List<List<Int>>()
+  for node, reached in today {
+    all.push_unique(reached.keys().filter(other => today[other].has(node)).sorted())
   }
 
-  true
+  all
 }
 
 // Whether these are nodes of the graph, at least one, in rising order and with no repeats.

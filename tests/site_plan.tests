@@ -1,0 +1,102 @@
+import orient { Arc, Edge, Graph, SitePlan }
+import random
+import ./model { graph_of }
+
+// Reads edges such as "0-1, 1>2", of which the first is free and the second is fixed.
+fn site(node_count: Size, edges: Str) -> Graph {
+  graph_of(node_count, edges.split(',').map(edge => {
+    ends = edge.trim().replace(">", "-").split('-').filter_map(end => end.to_int())
+    Edge { from: ends[0], to: ends[1], is_fixed: edge.has('>') }
+  }))
+}
+
+fn shown(plan: SitePlan) -> Text {
+  plan.directions
+    .map(direction => match direction {
+      :one_way(arc) => "{arc.from}>{arc.to}"
+      :two_way => "two-way"
+    })
+    .join(", ")
+}
+
+test "a dead end stays two-way, where the reachability goal refuses it" {
+  graph = site(5, "0>1, 2-1, 0-2, 2-3, 3-4")
+  plan = graph.plan_site()
+  expect shown(plan) == "0>1, 1>2, 2>0, two-way, two-way"
+  expect plan.zones == [[0, 1, 2, 3, 4]]
+  expect graph.keep_reachable() fails :bridge(_)
+}
+
+test "an edge that isn't a bridge stays two-way if the way around leaves its zone" {
+  plan = site(3, "0-1, 0>2, 1>2").plan_site()
+  expect shown(plan) == "two-way, 0>2, 1>2"
+  expect plan.zones == [[0, 1], [2]]
+}
+
+test "each zone is planned, and they're listed by their lowest nodes" {
+  plan = site(7, "0>2, 4-2, 0-4, 5>3, 6-3, 5-6, 4>5").plan_site()
+  expect shown(plan) == "0>2, 2>4, 4>0, 5>3, 3>6, 6>5, 4>5"
+  expect plan.zones == [[0, 2, 4], [1], [3, 5, 6]]
+}
+
+test "a loop gets a direction, and so does an edge beside a fixed one" {
+  plan = site(3, "0>1, 0-1, 1-1, 1-2").plan_site()
+  expect shown(plan) == "0>1, 1>0, 1>1, two-way"
+  expect plan.zones == [[0, 1, 2]]
+}
+
+test "an edge that's the only way back points back" {
+  plan = site(4, "0>1, 1>2, 0>3, 3>2, 0-2").plan_site()
+  expect shown(plan) == "0>1, 1>2, 0>3, 3>2, 2>0"
+  expect plan.zones == [[0, 1, 2, 3]]
+}
+
+test "with no edges, each node is a zone" {
+  expect graph_of(0, []).plan_site() == SitePlan { directions: [], zones: [] }
+  expect graph_of(2, []).plan_site() == SitePlan { directions: [], zones: [[0], [1]] }
+}
+
+fn check_against_the_model(graph: Graph) {
+  plan = graph.plan_site()
+  expect plan.directions.size == graph.edges.size
+  var arcs = List<Arc>()
+  for index, edge in graph.edges {
+    direction = plan.directions[index]
+    expect (direction is :two_way) == model.needs_both_ways(graph, index)
+    match direction {
+      :one_way(arc) => {
+        expect model.directions(edge).has(arc)
+        arcs.push(arc)
+      }
+      :two_way => arcs.extend(model.directions(edge))
+    }
+  }
+
+  expect model.routes(graph.node_count, arcs) == model.routes_today(graph)
+  expect plan.zones == model.zones(graph)
+  expect can_keep_reachable(graph) == (plan.zones.size <= 1 and not plan.directions.has(:two_way))
+}
+
+fn can_keep_reachable(graph: Graph) -> Bool {
+  _ = graph.keep_reachable() catch _ { return false }
+  true
+}
+
+test "every site of three nodes and up to three edges" {
+  model.each_graph(3, 3, graph => check_against_the_model(graph))
+}
+
+test "small random sites" (seed: u32) {
+  var rng = random.new(seed)
+  check_against_the_model(model.random_graph(edit rng, 1 + rng.below(6), rng.below(11)))
+}
+
+test "sparse random sites, with many zones and dead ends" {
+  var rng = random.new(1)
+  for _ in 0..300 {
+    node_count = 4 + rng.below(12)
+    check_against_the_model(
+      model.random_graph(edit rng, node_count, node_count + rng.below(node_count))
+    )
+  }
+}
