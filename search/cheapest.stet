@@ -1,0 +1,59 @@
+// Finds the cheapest routes from some nodes to all the rest, by Dijkstra's search.
+
+import ./links { Links }
+
+// The last edge of a route, and what the whole route costs.
+pub data Hop { edge: Int, from: Int, to: Int, cost: F64 }
+
+type Frontier {
+  links: read Links,
+  tolls: [F64],
+  is_reached: List<Bool>,
+  // The cost of the cheapest hop to each node so far.
+  costs: List<F64>,
+  hops: Heap<Hop>,
+}
+
+// Searches from each root in turn, among the nodes that no earlier root has reached. A hop comes
+// after the one that leads to its start.
+//
+// Each edge costs 1, and has a toll. One above 0 is paid for going against the way that the edge is
+// written, and one below 0 for going that way.
+pub fn search(links: Links, tolls: [F64], roots: [Int]) -> List<Hop> {
+  node_count = links.graph.node_count
+  var frontier = Frontier {
+    links,
+    tolls,
+    is_reached: List.filled(node_count, false),
+    costs: List.filled(node_count, F64.infinity()),
+    hops: Heap(),
+  }
+
+  var taken = List<Hop>()
+  for root in roots {
+    if not frontier.is_reached[root] { frontier.reach(root, 0.0) }
+    while frontier.hops.pop(is_cheaper) is some(hop) {
+      if frontier.is_reached[hop.to] { continue }
+      taken.push(hop)
+      frontier.reach(hop.to, hop.cost)
+    }
+  }
+
+  taken
+}
+
+fn Frontier.reach(edit self, node: Int, cost_so_far: F64) {
+  @is_reached[node] = true
+  for link in @links.exits(node) {
+    if @is_reached[link.neighbor] { continue }
+    is_as_written = @links.graph.edges[link.edge].from == node
+    toll = if is_as_written { -@tolls[link.edge] } else { @tolls[link.edge] }
+    cost = cost_so_far + 1.0 + max(toll, 0.0)
+    if cost < @costs[link.neighbor] {
+      @costs[link.neighbor] = cost
+      @hops.push(Hop { edge: link.edge, from: node, to: link.neighbor, cost }, is_cheaper)
+    }
+  }
+}
+
+fn is_cheaper(a: Hop, b: Hop) -> Bool { a.cost < b.cost }
