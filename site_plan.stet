@@ -1,6 +1,7 @@
 // The third goal: a plan for any site, which loses no route.
 part of orient
 
+import ./search/traffic
 import ./search/within_zones
 import ./search/zoning
 
@@ -12,12 +13,27 @@ pub type Direction = one_way(Arc) | two_way
 // their lowest nodes.
 pub data SitePlan { directions: List<Direction>, zones: List<List<Int>> }
 
-// Makes every edge one-way that can be, without losing a route.
+// Makes every edge one-way that can be, without losing a route. Trips are kept short, but aren't
+// the shortest possible.
 pub fn Graph.plan_site(self) -> SitePlan uses nothing {
-  labels = zoning.search(Links.new(self))
+  links = Links.new(self)
+  labels = zoning.search(links)
   zones = zoning.list(labels)
-  directions = within_zones.search(self, labels, zones.map(zone => zone[0]))
+  draft = @adopt(traffic.propose(links))
+  directions = within_zones.search(draft, labels, zones.map(zone => zone[0]))
   SitePlan { directions, zones }
+}
+
+// Fixes each proposed direction that has a way back in the proposal, which can't lose a route.
+fn Graph.adopt(self, proposal: [Arc]) -> Graph {
+  proposed = @with_edges(proposal.map(arc => Edge.fixed(arc.from, arc.to)))
+  labels = zoning.search(Links.new(proposed))
+  var edges = copy @edges
+  for index, edge in proposed.edges {
+    if labels[edge.from] == labels[edge.to] { edges[index] = edge }
+  }
+
+  @with_edges(edges)
 }
 
 // The same nodes, with other edges.
