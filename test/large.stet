@@ -2,6 +2,7 @@
 // argument sets the rough number of edges.
 import orient { Edge, Graph }
 import random
+import ../tests/sites { graph_of, grid, ring }
 
 const default_edge_count = 1_000_000
 
@@ -28,24 +29,6 @@ table Shape | load_sorts: Int {
 
 // `busiest` is the lowest possible top load, where that's known.
 data Sample { graph: Graph, can_reach_all: Bool, busiest: Int? = none }
-
-fn graph_of(take edges: List<Edge>) -> Graph {
-  var node_count = 0
-  for edge in edges { node_count = max(node_count, max(edge.from, edge.to) + 1) }
-  Graph.new(node_count, edges) catch e { panic("{e}") }
-}
-
-fn ring(size: Size) -> List<Edge> { List.filled_by(size, i => Edge.free(i, (i + 1) % size)) }
-
-fn grid(width: Int, length: Int) -> List<Edge> {
-  var edges = List<Edge>()
-  for node in 0..width * length {
-    if node % width > 0 { edges.push(Edge.free(node - 1, node)) }
-    if node >= width { edges.push(Edge.free(node - width, node)) }
-  }
-
-  edges
-}
 
 fn sample(shape: Shape, size: Size) -> Sample {
   var rng = random.new(7)

@@ -2,7 +2,7 @@
 import orient { Edge, Graph, SitePlan }
 import random
 
-pub fn site_of(take edges: List<Edge>) -> Graph {
+pub fn graph_of(take edges: List<Edge>) -> Graph {
   var node_count = 0
   for edge in edges { node_count = max(node_count, max(edge.from, edge.to) + 1) }
   Graph.new(node_count, edges) catch e { panic("{e}") }
@@ -49,12 +49,12 @@ pub fn shuffled(graph: Graph, edit rng: random.Rng) -> Graph {
   })
 
   rng.shuffle(edit edges)
-  site_of(edges)
+  graph_of(edges)
 }
 
 // The site after the plan has been carried out.
 pub fn carried_out(graph: Graph, plan: SitePlan) -> Graph {
-  site_of(List.filled_by(graph.edges.size, index => match plan.directions[index] {
+  graph_of(List.filled_by(graph.edges.size, index => match plan.directions[index] {
     :one_way(arc) => Edge.fixed(arc.from, arc.to)
     :two_way => graph.edges[index]
   }))
@@ -90,4 +90,14 @@ pub fn trips(graph: Graph, step: Int = 1) -> Trips {
   }
 
   all
+}
+
+// How many times longer the trips are in the plan than today.
+pub data Growth { mean: F64, longest: F64 }
+
+pub fn growth(graph: Graph) -> Growth {
+  today = trips(graph)
+  planned = trips(carried_out(graph, graph.plan_site()))
+  if planned.count != today.count { panic("the plan lost a route") }
+  Growth { mean: planned.mean() / today.mean(), longest: F64(planned.longest) / F64(today.longest) }
 }

@@ -1,27 +1,17 @@
-import orient { Edge, Graph }
+import orient { Edge }
 import random
-import ./sites { carried_out, grid, ring, shuffled, site_of, town, trips, wheel }
-
-// How many times longer the trips are in the plan than today.
-data Growth { mean: F64, longest: F64 }
-
-fn growth(graph: Graph) -> Growth {
-  today = trips(graph)
-  planned = trips(carried_out(graph, graph.plan_site()))
-  if planned.count != today.count { panic("the plan lost a route") }
-  Growth { mean: planned.mean() / today.mean(), longest: F64(planned.longest) / F64(today.longest) }
-}
+import ./sites { carried_out, graph_of, grid, growth, shuffled, town, trips, wheel }
 
 test "the measure finds the long trips that the reachability goal leaves on a 20 by 20 grid" {
-  graph = site_of(grid(20, 20))
+  graph = graph_of(grid(20, 20))
   today = trips(graph)
   expect today.mean().to_fixed(1) == "13.3" and today.longest == 38
-  one_way = trips(site_of(graph.keep_reachable().map(arc => Edge.fixed(arc.from, arc.to))))
+  one_way = trips(graph_of(graph.keep_reachable().map(arc => Edge.fixed(arc.from, arc.to))))
   expect one_way.mean().to_fixed(1) == "73.7" and one_way.longest == 399
 }
 
 test "a 10 by 10 grid is all one-way, with short trips" {
-  graph = site_of(grid(10, 10))
+  graph = graph_of(grid(10, 10))
   plan = graph.plan_site()
   expect plan.directions.size == 180 and not plan.directions.has(:two_way)
   expect plan.zones.size == 1
@@ -30,7 +20,7 @@ test "a 10 by 10 grid is all one-way, with short trips" {
 }
 
 test "just a grid's 15 dead ends stay two-way" {
-  plan = site_of(grid(10, 10) + List.filled_by(15, i => Edge.free(100 + i, i))).plan_site()
+  plan = graph_of(grid(10, 10) + List.filled_by(15, i => Edge.free(100 + i, i))).plan_site()
   expect plan.directions.map(direction => direction is :two_way)
     == List.filled_by(195, i => i >= 180)
   expect plan.zones.size == 1
@@ -39,21 +29,21 @@ test "just a grid's 15 dead ends stay two-way" {
 test "a square grid's trips grow by at most half, however it's written" {
   width = each(10..=30)
   var rng = random.new(width)
-  in_order = site_of(grid(width, width))
+  in_order = graph_of(grid(width, width))
   grown = growth(each(in_order, shuffled(in_order, edit rng)))
   expect grown.mean <= 1.5 and grown.longest <= 1.5
 }
 
 test "the smallest grid, which has the least room to spare, in many numberings" (seed: u32) {
   var rng = random.new(seed)
-  grown = growth(shuffled(site_of(grid(10, 10)), edit rng))
+  grown = growth(shuffled(graph_of(grid(10, 10)), edit rng))
   expect grown.mean <= 1.5 and grown.longest <= 1.5
 }
 
 test "a town's mean trip grows by at most half, however it's written" {
   width = each(20..=30)
   var rng = random.new(width)
-  in_order = site_of(town(width, rng.between(20, 30), edit rng))
+  in_order = graph_of(town(width, rng.between(20, 30), edit rng))
   expect growth(each(in_order, shuffled(in_order, edit rng))).mean <= 1.5
 }
 
@@ -65,25 +55,25 @@ test "detours are small on other shapes too" {
     .map(edge => Edge.free(edge.from, edge.to + 15))
   edges = each(grid(2, 100), grid(5, 60), bricks, grid(15, 15) + diagonals)
   var rng = random.new(1)
-  expect growth(shuffled(site_of(edges), edit rng)).mean <= 1.5
+  expect growth(shuffled(graph_of(edges), edit rng)).mean <= 1.5
 }
 
 // With its spokes in and out by turns, a wheel's mean trip would grow by half, and its longest
 // would double.
 test "nobody is sent far around a wheel's rim" {
-  grown = growth(site_of(wheel(200)))
+  grown = growth(graph_of(wheel(200)))
   expect grown.mean <= 1.6 and grown.longest <= 4.0
 }
 
 test "every piece of a site gets short trips" {
   far = grid(10, 10).map(edge => Edge.free(100 + edge.from, 100 + edge.to))
   link: List<Edge> = each([], [Edge.fixed(99, 100)], [Edge.free(99, 100)])
-  grown = growth(site_of(grid(10, 10) + far + link))
+  grown = growth(graph_of(grid(10, 10) + far + link))
   expect grown.mean <= 1.5 and grown.longest <= 1.5
 }
 
 test "the same graph always gets the same plan" {
   var rng = random.new(1)
   edges = town(20, 20, edit rng)
-  expect site_of(edges).plan_site() == site_of(edges).plan_site()
+  expect graph_of(edges).plan_site() == graph_of(edges).plan_site()
 }
