@@ -9,7 +9,7 @@ must not panic
 must terminate
 must be proved
 
-part reachability, loads, site_plan, proofs/routes, proofs/counting, proofs/passing
+part reachability, loads, site_plan, proofs/routes, proofs/counting, proofs/passing, proofs/zones
 
 import ./search/links { Links }
 

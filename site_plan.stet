@@ -16,9 +16,12 @@ pub data SitePlan { directions: List<Direction>, zones: List<List<Int>> }
 // Makes every edge one-way that can be, without losing a route. Trips are kept short, but aren't
 // the shortest possible.
 pub fn Graph.plan_site(self) -> SitePlan uses nothing {
+  claim @are_zones(result.zones)
+
   links = Links.new(self)
   labels = zoning.search(links)
   zones = zoning.list(labels)
+  proof labels_give_zones(self, labels, zones)
   draft = @adopt(traffic.propose(links))
   directions = within_zones.search(draft, labels, zones.map(zone => zone[0]))
   SitePlan { directions, zones }
@@ -38,5 +41,64 @@ fn Graph.adopt(self, proposal: [Arc]) -> Graph {
 
 // The same nodes, with other edges.
 internal fn Graph.with_edges(self, take edges: List<Edge>) -> Graph {
+  proved require every edge in edges { @has_node(edge.from) and @has_node(edge.to) }
+  claim result.node_count == @node_count and result.edges == old edges
+
   Graph { node_count: @node_count, edges }
+}
+
+// The arcs that people can walk along, if the edge is given that direction.
+pub spec fn Edge.arcs(self, direction: Direction) -> [Arc] {
+  match direction {
+    :one_way(arc) => [arc]
+    :two_way => [Arc { from: @from, to: @to }, Arc { from: @to, to: @from }]
+  }
+}
+
+// The same, for all the edges.
+pub spec fn Graph.arcs(self, directions: [Direction]) -> [Arc] {
+  opaque
+
+  require directions.size == @edges.size
+
+  range_list(0, @edges.size).flat_map(index => @edges[index].arcs(directions[index]))
+}
+
+// The graph as it was given, in which every free edge is two-way.
+pub spec fn Graph.today(self) -> [Direction] {
+  @edges.map(edge => {
+    if edge.is_fixed {
+      Direction.one_way(Arc { from: edge.from, to: edge.to })
+    } else {
+      Direction.two_way
+    }
+  })
+}
+
+// Whether there's a route today.
+pub spec fn Graph.can_reach(self, from: Int, to: Int) -> Bool {
+  opaque
+  has_route(@arcs(@today()), from, to)
+}
+
+// Whether each node is in exactly one zone, along with just the nodes that it can get to and back
+// from, and all are in order.
+pub spec fn Graph.are_zones(self, zones: [List<Int>]) -> Bool {
+  (every zone in zones { @is_node_set(zone) })
+    and (every later in 0..zones.size {
+      every earlier in 0..later {
+        zones[earlier][0] < zones[later][0]
+          and every node in zones[earlier] { not zones[later].has(node) }
+      }
+    })
+    and (every node in 0..@node_count {
+      any zone in zones { zone.has(node) }
+    })
+    and every zone in zones {
+      every node in zone {
+        every other in 0..@node_count {
+          zone.has(other) == (@can_reach(node, other) and @can_reach(other, node))
+        }
+      }
+    }
 }

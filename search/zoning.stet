@@ -5,8 +5,12 @@
 // next. An exit back to an earlier group merges all those from there on. When the last group has no
 // exit left to try, it's a zone.
 
-import ../orient { Arc }
-import ./links { Links }
+part proofs/zoning
+
+import ../orient {
+  Arc, are_listed, has_arc, is_rising, reaches_itself, reaches_neighbor, reaches_via,
+}
+import ./links { Links, has_link }
 
 const unseen = -1
 const unlabeled = -1
@@ -26,6 +30,10 @@ type Zoning {
 
 // Gives each node its zone's label. Nobody can get to a zone with a higher label than their own.
 pub fn search(links: Links) -> List<Int> {
+  claim links.graph.is_zoned_by(result)
+  claim never panics
+  claim terminates
+
   node_count = links.graph.node_count
   var state = Zoning {
     links,
@@ -34,16 +42,27 @@ pub fn search(links: Links) -> List<Int> {
   }
 
   for node in 0..node_count {
+    invariant state.links == links and state.is_sound() and state.open.is_empty()
+    invariant every done in 0..node { state.is_seen(done) }
+
     if state.places[node] == unseen { state.explore(node) }
   }
 
+  proof all_labels_are_right(state)
   take state.labels
 }
 
 // Labels all that the root can reach.
 fn Zoning.explore(edit self, root: Int) {
+  proved require @is_sound(), @open.is_empty(), @places.get(root) == unseen
+  claim @follows(old self) and @is_seen(root) and @open.is_empty()
+  claim terminates
+
   @enter(root)
   while @starts.last() is some(start) {
+    invariant @follows(old self) and @is_seen(root)
+    decreases (@unseen_count(), @untried.size + @starts.size)
+
     if @untried.last() is some(exit) and @places[exit.from] >= start {
       @try_exit()
     } else {
@@ -54,40 +73,85 @@ fn Zoning.explore(edit self, root: Int) {
 
 // Opens the node, in a group of its own.
 fn Zoning.enter(edit self, node: Int) {
+  proved require @is_sound(), @places.get(node) == unseen
+  proved require every from in @open { @links.graph.can_reach(from, node) }
+  claim @follows(old self) and @is_seen(node) and @unseen_count() < (old self).unseen_count()
+
   @places[node] = @open.size
   @starts.push(@open.size)
   @open.push(node)
   @untried.append(@links.exits(node).map(link => Arc { from: node, to: link.neighbor }))
+  proof sound_after_entering(old self, self, node)
 }
 
 fn Zoning.try_exit(edit self) {
+  proved require @is_sound(), @has_exit_to_try()
+  claim @follows(old self) and @has_less_to_do_than(old self)
+
   exit = @untried.last() else never
+  proof all_reach_the_exit(self, exit)
 
   // An exit to a new node is tried again when the search comes back.
   if @places[exit.to] == unseen { return @enter(exit.to) }
   if @labels[exit.to] == unlabeled { drop_above(edit @starts, @places[exit.to]) }
   _ = @untried.pop()
+  proof sound_after_exit(old self, self, exit)
 }
 
 fn drop_above(edit starts: List<Int>, place: Int) {
-  while starts.last() is some(start) and start > place { _ = starts.pop() }
+  claim is_cut_at(old starts, starts, place)
+
+  while starts.last() is some(start) and start > place {
+    invariant starts.size <= (old starts).size and starts == (old starts)[..starts.size]
+    invariant every at in starts.size..(old starts).size { (old starts)[at] > place }
+    decreases starts.size
+
+    _ = starts.pop()
+  }
 }
 
 // Makes the last group a zone.
 fn Zoning.close_group(edit self) {
+  proved require @is_sound(), not @starts.is_empty(), not @has_exit_to_try()
+  claim @follows(old self) and @has_less_to_do_than(old self)
+
   start = @starts.pop() else never
-  for node in @open[start..] { @labels[node] = @zone_count }
+  for place in start..@open.size {
+    invariant @labels.size == @places.size
+    invariant every node, label in @labels {
+      label
+        == if (old self).is_open(node) and start <= @places[node] < place {
+          @zone_count
+        } else {
+          (old @labels)[node]
+        }
+    }
+
+    @labels[@open[place]] = @zone_count
+  }
+
   @open.truncate(start)
   @zone_count += 1
+  proof sound_after_closing(old self, self, start)
 }
 
 // Lists the nodes that have each label in rising order, with the lists in order of their lowest.
 pub fn list(labels: [Int]) -> List<List<Int>> {
+  proved require every label in labels { 0 <= label < labels.size }
+  claim are_listed(labels, result, labels.size)
+  claim never panics
+
   var zones = List<List<Int>>()
 
   // Where each label's nodes are in `zones`.
   var positions: List<Int?> = List.filled(labels.size, none)
   for node, label in labels {
+    invariant are_listed(labels, zones, node) and positions.size == labels.size
+    invariant every at, zone in zones { positions[labels[zone[0]]] == at }
+    invariant every known, position in positions {
+      if position is some(at) { 0 <= at < zones.size and labels[zones[at][0]] == known }
+    }
+
     if positions[label] is some(at) {
       zones[at].push(node)
     } else {
