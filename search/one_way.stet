@@ -6,7 +6,7 @@
 // way in. That can fail in two ways: the edge is fixed, or there is no other way in. In the second
 // case the edge is a bridge, and the caller may have the search keep it two-way and carry on.
 
-part proofs/one_way_path, proofs/one_way_exits, proofs/one_way_routes
+part proofs/one_way_path, proofs/one_way_exits, proofs/one_way_routes, proofs/one_way_bridges
 
 import ../orient {
   Arc, Bridge, Graph, Obstacle, has_route, is_rising, members, empty_route, one_step, route_stays,
@@ -49,10 +49,14 @@ pub type AtBridge = refuse | keep_two_way
 pub data Found { arcs: List<Arc>, bridges: List<Int> }
 
 pub fn search(links: Links, at_bridge: AtBridge) -> Found fails Obstacle {
-  claim if succeeds and at_bridge == :refuse {
-    links.graph.is_orientation(result.arcs) and links.graph.is_all_reachable(result.arcs)
+  claim if succeeds {
+    links.graph.is_orientation(result.arcs)
+      and links.graph.is_all_reachable(result.arcs + crossings(links.graph, result.bridges))
+      and every edge in result.bridges { is_real_bridge(links.graph, edge) }
   }
 
+  claim if succeeds and at_bridge == :refuse { links.graph.is_all_reachable(result.arcs) }
+  claim if fails :bridge(_) { at_bridge == :refuse }
   claim if fails :bridge(bridge) { links.graph.is_bridge(bridge) and not bridge.side.has(0) }
   claim if fails :no_way_out(group) { links.graph.has_no_way_out(group) }
   claim never panics
@@ -64,6 +68,8 @@ pub fn search(links: Links, at_bridge: AtBridge) -> Found fails Obstacle {
   var state = Search.new(links)
   loop {
     invariant state.links == links and state.is_sound()
+    invariant every edge in state.bridges { is_real_bridge(links.graph, edge) }
+    invariant at_bridge == :keep_two_way or state.bridges.is_empty()
     decreases (node_count - state.visited, state.path.size, state.exits_left())
 
     if links.exits(state.visit.node).get(state.visit.exits_tried) is some(link) {
@@ -74,7 +80,7 @@ pub fn search(links: Links, at_bridge: AtBridge) -> Found fails Obstacle {
     entrance = state.visit.entrance else break
     if state.is_shut_in() {
       if at_bridge == :keep_two_way and state.is_only_way_in(entrance) {
-        state.bridges.push(entrance)
+        state.keep_two_way(entrance)
       } else {
         state.check_can_turn(entrance)
       }
@@ -110,6 +116,18 @@ fn Search.check_can_turn(self, entrance: Int) fails Obstacle {
   if is_fixed { fail :no_way_out(branch) }
   proof surplus_counts_ways_in(self)
   fail :bridge(Bridge { edge: entrance, side: branch })
+}
+
+// Notes that the entrance of the branch that's shut in is a bridge.
+fn Search.keep_two_way(edit self, entrance: Int) {
+  proved require @is_sound(), @exits_left() == 0, @has_no_exit(), @visit.entrance == entrance
+  proved require @links.graph.edges.get(entrance)?.is_fixed == false, @visit.fixed_surplus == 0
+  claim self == Search { ..old self, bridges: @bridges } and @bridges == old @bridges + [entrance]
+  claim @is_sound() and is_real_bridge(@links.graph, entrance)
+
+  proof entrance_is_a_bridge(self, entrance)
+  @bridges.push(entrance)
+  proof sound_after_keeping(old self, self, entrance)
 }
 
 fn Search.new(links: Links) -> Search {

@@ -98,7 +98,9 @@ spec fn Search.is_branch(self, nodes: [Int]) -> Bool {
 spec fn Search.has_no_exit(self) -> Bool { @visit.lowest_rank == @rank(@visit.node) }
 
 spec fn Search.can_turn(self, entrance: Int) -> Bool {
-  @links.graph.edges.get(entrance) is some(edge) and not edge.is_fixed and @visit.fixed_surplus != 0
+  @links.graph.edges.get(entrance) is some(edge)
+    and not edge.is_fixed
+    and (@visit.fixed_surplus != 0 or @bridges.has(entrance))
 }
 
 // Whether this is the state just after `before`'s visit has finished.
@@ -107,6 +109,7 @@ spec fn Search.is_back_from(self, before: Search, entrance: Int) -> Bool {
   before.is_done_here()
     and @is_on_a_path()
     and @links == before.links
+    and @bridges == before.bridges
     and child.entrance == entrance
     and @ranks == before.ranks
     and @visited == before.visited

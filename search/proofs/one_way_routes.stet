@@ -15,10 +15,14 @@ spec fn Search.is_settled(self, arc: Arc) -> Bool {
   @is_finished(arc.to) or 0 <= @rank(arc.to) < @rank(arc.from)
 }
 
+spec fn Search.settled_arcs(self) -> [Arc] {
+  @arcs.filter(arc => @is_settled(arc)) + crossings(@links.graph, @bridges)
+}
+
 // A *way* is a route along settled arcs, so that no later move can spoil it.
 spec fn Search.has_way(self, from: Int, to: Int) -> Bool {
   opaque
-  has_route(@arcs.filter(arc => @is_settled(arc)), from, to)
+  has_route(@settled_arcs(), from, to)
 }
 
 spec fn Search.has_way_to_ranks(self, from: Int, low: Int, high: Int) -> Bool {
@@ -69,25 +73,21 @@ spec fn Search.has_its_ways(self) -> Bool {
 proof fn empty_way(state: Search, node: Int) {
   claim state.has_way(node, node)
 
-  empty_route(state.arcs.filter(arc => state.is_settled(arc)), node)
+  empty_route(state.settled_arcs(), node)
 }
 
 proof fn one_step_way(state: Search, edge: Int) {
   require 0 <= edge < state.arcs.size, state.is_settled(state.arcs[edge])
   claim state.has_way(state.arcs[edge].from, state.arcs[edge].to)
 
-  one_step(
-    state.arcs.filter(arc => state.is_settled(arc)),
-    state.arcs[edge].from,
-    state.arcs[edge].to,
-  )
+  one_step(state.settled_arcs(), state.arcs[edge].from, state.arcs[edge].to)
 }
 
 proof fn ways_join(state: Search, from: Int, via: Int, to: Int) {
   about state.has_way(from, via), state.has_way(via, to)
   claim if state.has_way(from, via) and state.has_way(via, to) { state.has_way(from, to) }
 
-  routes_join(state.arcs.filter(arc => state.is_settled(arc)), from, via, to)
+  routes_join(state.settled_arcs(), from, via, to)
 }
 
 // Whether a move left the settled arcs, the finished nodes and the ranks so far as they were.
@@ -95,6 +95,7 @@ spec fn Search.follows(self, before: Search) -> Bool {
   @links == before.links
     and @is_on_a_path()
     and before.is_on_a_path()
+    and (every edge in before.bridges { @bridges.has(edge) })
     and (every edge, arc in before.arcs {
       if before.is_settled(arc) { @arcs[edge] == arc }
     })
@@ -112,12 +113,8 @@ proof fn ways_stay(before: Search, after: Search) {
   claim every from: Int, to: Int {
     if before.has_way(from, to) { after.has_way(from, to) }
   } by {
-    route_stays(
-      before.arcs.filter(arc => before.is_settled(arc)),
-      after.arcs.filter(arc => after.is_settled(arc)),
-      from,
-      to,
-    )
+    crossings_stay(before.links.graph, before.bridges, after.bridges)
+    route_stays(before.settled_arcs(), after.settled_arcs(), from, to)
   }
 }
 
@@ -158,6 +155,7 @@ spec fn Search.is_down_from(self, before: Search, link: Link) -> Bool {
   before.is_on_a_path()
     and @is_on_a_path()
     and @links == before.links
+    and @bridges == before.bridges
     and before.is_next_exit(link)
     and before.rank(link.neighbor) == unvisited
     and @visit.node == link.neighbor
@@ -189,6 +187,7 @@ spec fn Search.is_past(self, before: Search, link: Link) -> Bool {
   before.is_on_a_path()
     and @is_on_a_path()
     and @links == before.links
+    and @bridges == before.bridges
     and before.is_next_exit(link)
     and before.rank(link.neighbor) != unvisited
     and @visit.node == before.visit.node
@@ -287,8 +286,8 @@ proof fn shares_merge(state: Search, parent: Visit, child: Visit) {
   claim state.has_ways_up(parent.node, lowest, state.visited)
 }
 
-// The entrance leads to the finished node. If that was turned, some fixed edge leads into its
-// branch from a node that isn't finished, and all of the branch has a way up to it.
+// The entrance leads to the finished node. If that was turned, and isn't a bridge, some fixed edge
+// leads into its branch from a node that isn't finished, and all of the branch has a way up to it.
 proof fn way_into_finished(before: Search, after: Search, entrance: Int) {
   require after.is_back_from(before, entrance), before.has_its_ways()
   claim any from in 0..after.ranks.size {
@@ -299,6 +298,11 @@ proof fn way_into_finished(before: Search, after: Search, entrance: Int) {
   one_more_finished(before, after, entrance)
   one_step_way(after, entrance)
   if child.lowest_rank < before.rank(child.node) { return }
+  if before.bridges.has(entrance) {
+    bridge_is_a_way(after, entrance, after.visit.node, child.node)
+    return
+  }
+
   surplus_counts_ways_in(before)
   edges = before.links.graph.edges
   index = edges.find_where(
@@ -323,16 +327,19 @@ proof fn ways_reach_everywhere(state: Search) {
     state.has_its_ways(),
     state.path.is_empty(),
     state.visited == state.ranks.size
-  claim state.links.graph.is_all_reachable(state.arcs)
+
+  spec walkable = state.arcs + crossings(state.links.graph, state.bridges)
+  claim state.links.graph.is_all_reachable(walkable)
+  claim if state.bridges.is_empty() { walkable == state.arcs }
 
   prove state.has_ways_up(0, 0, state.visited)
   prove every node in 0..state.ranks.size { state.has_way(node, 0) }
   prove every node in 0..state.ranks.size { state.has_way(0, node) }
   prove every from in 0..state.ranks.size {
-    every to in 0..state.ranks.size { has_route(state.arcs, from, to) }
+    every to in 0..state.ranks.size { has_route(walkable, from, to) }
   } by {
     // Anyone can go by way of node 0.
     ways_join(state, from, 0, to)
-    route_stays(state.arcs.filter(arc => state.is_settled(arc)), state.arcs, from, to)
+    route_stays(state.settled_arcs(), walkable, from, to)
   }
 }
