@@ -9,7 +9,14 @@ must not panic
 must terminate
 must be proved
 
-part reachability, loads, site_plan, proofs/routes, proofs/counting, proofs/passing, proofs/zones
+part reachability
+part loads
+part site_plan
+part proofs/routes
+part proofs/counting
+part proofs/passing
+part proofs/zones
+part proofs/site_plan
 
 import ./search/links { Links }
 

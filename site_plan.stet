@@ -81,6 +81,25 @@ pub spec fn Graph.can_reach(self, from: Int, to: Int) -> Bool {
   has_route(@arcs(@today()), from, to)
 }
 
+// Whether each edge has one of its own directions, or is free and stays two-way.
+pub spec fn Graph.allows(self, directions: [Direction]) -> Bool {
+  directions.size == @edges.size and every index, edge in @edges {
+    match directions[index] {
+      :one_way(arc) => edge.allows(arc)
+      :two_way => not edge.is_fixed
+    }
+  }
+}
+
+// Whether there's a route under those directions wherever there's one today.
+pub spec fn Graph.keeps_routes(self, directions: [Direction]) -> Bool {
+  directions.size == @edges.size and every from in 0..@node_count {
+    every to in 0..@node_count {
+      if @can_reach(from, to) { has_route(@arcs(directions), from, to) }
+    }
+  }
+}
+
 // Whether each node is in exactly one zone, along with just the nodes that it can get to and back
 // from, and all are in order.
 pub spec fn Graph.are_zones(self, zones: [List<Int>]) -> Bool {

@@ -79,3 +79,30 @@ proof fn obstacle_is_hopeless(graph: Graph, obstacle: Obstacle) {
   if obstacle is :bridge(bridge) { only_link_is_hopeless(graph, bridge) }
   if obstacle is :no_way_out(group) { group_is_hopeless(graph, group) }
 }
+
+// Whether each arc has a route among the other arcs, between the images of its ends.
+internal spec fn are_carried(arcs: [Arc], other: [Arc], images: [Int]) -> Bool {
+  every arc in arcs {
+    0 <= arc.from < images.size
+      and 0 <= arc.to < images.size
+      and has_route(other, images[arc.from], images[arc.to])
+  }
+}
+
+internal proof fn route_is_carried(arcs: [Arc], other: [Arc], images: [Int], from: Int, to: Int) {
+  require are_carried(arcs, other, images), 0 <= from < images.size, 0 <= to < images.size
+  claim if has_route(arcs, from, to) { has_route(other, images[from], images[to]) }
+
+  if has_route(other, images[from], images[to]) { return }
+  reached = range_list(0, images.size).filter(node => has_route(other, images[from], images[node]))
+  prove every node in 0..images.size {
+    reached.has(node) == has_route(other, images[from], images[node])
+  }
+
+  empty_route(other, images[from])
+  prove every arc in arcs { not reached.has(arc.from) or reached.has(arc.to) } by {
+    routes_join(other, images[from], images[arc.from], images[arc.to])
+  }
+
+  no_route_crosses(arcs, reached, from, to)
+}

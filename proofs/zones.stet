@@ -85,7 +85,7 @@ internal spec fn never_climb(arcs: [Arc], labels: [Int]) -> Bool {
   }
 }
 
-proof fn today_never_climbs(graph: Graph, labels: [Int]) {
+internal proof fn today_never_climbs(graph: Graph, labels: [Int]) {
   require graph.is_zoned_by(labels)
   claim never_climb(graph.arcs(graph.today()), labels)
 
@@ -134,5 +134,48 @@ proof fn labels_give_zones(graph: Graph, labels: [Int], zones: [List<Int>]) {
 
   prove every zone in zones {
     every other in 0..labels.size { zone.has(other) == (labels[other] == labels[zone[0]]) }
+  }
+}
+
+// A route between two nodes of a zone stays in it. So if no arc within a zone leaves one side, that
+// route doesn't.
+internal proof fn route_keeps_its_side(
+  arcs: [Arc],
+  labels: [Int],
+  side: [Bool],
+  from: Int,
+  to: Int,
+) {
+  require never_climb(arcs, labels), side.size == labels.size
+  require 0 <= from < labels.size, 0 <= to < labels.size, labels[from] == labels[to]
+  require every arc in arcs {
+    if labels[arc.from] == labels[arc.to] and side[arc.from] == side[from] {
+      side[arc.to] == side[from]
+    }
+  }
+
+  claim if has_route(arcs, from, to) { side[to] == side[from] }
+
+  if side[to] == side[from] { return }
+  shut = range_list(0, labels.size)
+    .filter(node => labels[node] < labels[from] + Int(side[node] == side[from]))
+  prove every node in 0..labels.size {
+    shut.has(node) == (labels[node] < labels[from] + Int(side[node] == side[from]))
+  }
+
+  no_route_crosses(arcs, shut, from, to)
+}
+
+// If each step that can be taken today has a route among the arcs, then so has each trip.
+internal proof fn steps_keep_routes(graph: Graph, arcs: [Arc]) {
+  require every edge: Int, from: Int, to: Int {
+    if graph.can_go(edge, from, to) { has_route(arcs, from, to) }
+  }
+
+  claim every from in 0..graph.node_count {
+    every to in 0..graph.node_count { not graph.can_reach(from, to) or has_route(arcs, from, to) }
+  } by {
+    todays_arcs_can_go(graph)
+    route_is_carried(graph.arcs(graph.today()), arcs, range_list(0, graph.node_count), from, to)
   }
 }

@@ -4,29 +4,61 @@
 // between zones are out of use, and whose zones are tied together by extra edges. Each of those is
 // a bridge, so no route within a zone can come to rely on it.
 
-import ../orient { Arc, Direction, Edge, Graph }
+part proofs/within_zones
+
+import ../orient {
+  Arc, Direction, Edge, Graph, has_route, are_carried, empty_route, open_edge_is_a_route,
+  route_is_carried, route_keeps_its_side, split_shows, steps_keep_routes, today_never_climbs,
+  todays_arcs_can_go,
+}
 import ./links { Links }
-import ./one_way
+import ./one_way { Found, crossings, crossings_are_bridges, is_only_crossing, is_real_bridge }
 
 // `anchors` has one node of each zone.
 pub fn search(graph: Graph, labels: [Int], anchors: [Int]) -> List<Direction> {
+  proved require graph.is_zoned_by(labels), are_anchors(labels, anchors)
+  claim graph.allows(result) and graph.keeps_routes(result)
+  claim every edge, direction in result {
+    if direction is :two_way { graph.is_bridge_in_zone(labels, edge) }
+  }
+
+  claim never panics
+  claim terminates
+
   tied = tie_zones(graph, labels, anchors)
-  found = one_way.search(Links.new(tied), :keep_two_way) catch _ { never }
+  found = one_way.search(Links.new(tied), :keep_two_way) catch obstacle {
+    proof if obstacle is :no_way_out(group) {
+      ties_leave_a_way_out(graph, labels, anchors, tied, group)
+    }
+
+    never
+  }
 
   var is_bridge = List.filled(tied.edges.size, false)
-  for bridge in found.bridges { is_bridge[bridge] = true }
+  for at, bridge in found.bridges {
+    invariant every edge, flag in is_bridge { flag == found.bridges[..at].has(edge) }
+
+    is_bridge[bridge] = true
+  }
 
   var directions = List<Direction>()
   for index, edge in graph.edges {
+    invariant directions.size == index and follow(graph, found, directions)
+
     arc = if edge.is_fixed { Arc { from: edge.from, to: edge.to } } else { found.arcs[index] }
     directions.push(if is_bridge[index] { :two_way } else { :one_way(arc) })
   }
 
+  proof bridges_split_zones(graph, labels, anchors, tied, found)
+  proof directions_keep_routes(graph, labels, anchors, tied, found, directions)
   directions
 }
 
 // An edge between zones becomes a loop, so that the other edges keep their positions.
 fn tie_zones(graph: Graph, labels: [Int], anchors: [Int]) -> Graph {
+  proved require labels.size == graph.node_count, are_anchors(labels, anchors)
+  claim is_tied(graph, labels, anchors, result)
+
   inner = graph.edges.map(edge => {
     if labels[edge.from] == labels[edge.to] { edge } else { Edge.fixed(edge.from, edge.from) }
   })
