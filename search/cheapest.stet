@@ -1,5 +1,6 @@
 // Finds the cheapest routes from some nodes to all the rest, by Dijkstra's search.
 
+import ../orient { Graph }
 import ./links { Links }
 
 // The last edge of a route, and what the whole route costs.
@@ -20,6 +21,12 @@ type Frontier {
 // Each edge costs 1, and has a toll. One above 0 is paid for going against the way that the edge is
 // written, and one below 0 for going that way.
 pub fn search(links: Links, tolls: [F64], roots: [Int]) -> List<Hop> {
+  proved require tolls.size == links.graph.edges.size
+  proved require every root in roots { links.graph.has_node(root) }
+  claim are_real(links.graph, result)
+  claim never panics
+  claim terminates
+
   node_count = links.graph.node_count
   var frontier = Frontier {
     links,
@@ -31,8 +38,13 @@ pub fn search(links: Links, tolls: [F64], roots: [Int]) -> List<Hop> {
 
   var taken = List<Hop>()
   for root in roots {
+    invariant frontier.links == links and frontier.is_sound() and are_real(links.graph, taken)
+
     if not frontier.is_reached[root] { frontier.reach(root, 0.0) }
     while frontier.hops.pop(is_cheaper) is some(hop) {
+      invariant frontier.links == links and frontier.is_sound() and are_real(links.graph, taken)
+      decreases (frontier.nodes_left(), frontier.hops.size)
+
       if frontier.is_reached[hop.to] { continue }
       taken.push(hop)
       frontier.reach(hop.to, hop.cost)
@@ -43,8 +55,13 @@ pub fn search(links: Links, tolls: [F64], roots: [Int]) -> List<Hop> {
 }
 
 fn Frontier.reach(edit self, node: Int, cost_so_far: F64) {
+  proved require @is_sound(), @is_reached.get(node) == false
+  claim @links == old @links and @is_sound() and @nodes_left() < (old self).nodes_left()
+
   @is_reached[node] = true
   for link in @links.exits(node) {
+    invariant @is_sound()
+
     if @is_reached[link.neighbor] { continue }
     is_as_written = @links.graph.edges[link.edge].from == node
     toll = if is_as_written { -@tolls[link.edge] } else { @tolls[link.edge] }
@@ -57,3 +74,16 @@ fn Frontier.reach(edit self, node: Int, cost_so_far: F64) {
 }
 
 fn is_cheaper(a: Hop, b: Hop) -> Bool { a.cost < b.cost }
+
+spec fn are_real(graph: Graph, hops: [Hop]) -> Bool {
+  every hop in hops { graph.can_go(hop.edge, hop.from, hop.to) }
+}
+
+spec fn Frontier.is_sound(self) -> Bool {
+  @tolls.size == @links.graph.edges.size
+    and @is_reached.size == @links.graph.node_count
+    and @costs.size == @links.graph.node_count
+    and are_real(@links.graph, @hops.items())
+}
+
+spec fn Frontier.nodes_left(self) -> Int { @is_reached.count(flag => not flag) }

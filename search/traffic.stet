@@ -24,6 +24,10 @@ const share_remembered = 0.75
 type Flow { net: F64 = 0.0, total: F64 = 1.0 }
 
 pub fn propose(links: Links) -> List<Arc> {
+  claim links.graph.is_orientation(result)
+  claim never panics
+  claim terminates
+
   graph = links.graph
 
   // A trip toward a node is a trip from it in the mirror image.
@@ -57,6 +61,9 @@ pub fn propose(links: Links) -> List<Arc> {
 
 // Sends people out from a random node, and from others until the whole graph is covered.
 fn add_trips(edit flows: [Flow], links: Links, tolls: [F64], edit rng: random.Rng) {
+  proved require flows.size == links.graph.edges.size, tolls.size == flows.size
+  claim never panics
+
   graph = links.graph
   var roots = List.filled_by(graph.node_count, node => node)
   rng.shuffle(edit roots)
