@@ -16,27 +16,55 @@ pub data SitePlan { directions: List<Direction>, zones: List<List<Int>> }
 // Makes every edge one-way that can be, without losing a route. Trips are kept short, but aren't
 // the shortest possible.
 pub fn Graph.plan_site(self) -> SitePlan uses nothing {
+  claim @allows(result.directions) and @keeps_routes(result.directions)
+  claim every edge, direction in result.directions {
+    (direction is :two_way) == @needs_both_ways(edge)
+  }
+
   claim @are_zones(result.zones)
+
+  // So the plan shows whether `keep_reachable` would refuse the graph.
+  claim @is_hopeless() == (result.directions.has(:two_way) or result.zones.size > 1)
+  claim never panics
+  claim terminates
 
   links = Links.new(self)
   labels = zoning.search(links)
   zones = zoning.list(labels)
   proof labels_give_zones(self, labels, zones)
   draft = @adopt(traffic.propose(links))
+  proof draft_has_the_same_zones(self, draft, labels)
+  proof lowest_are_anchors(labels, zones)
   directions = within_zones.search(draft, labels, zones.map(zone => zone[0]))
+  proof draft_plan_will_do(self, draft, labels, directions)
+  proof plan_shows_any_obstacle(self, directions, zones)
   SitePlan { directions, zones }
 }
 
 // Fixes each proposed direction that has a way back in the proposal, which can't lose a route.
 fn Graph.adopt(self, proposal: [Arc]) -> Graph {
+  proved require @is_orientation(proposal)
+  claim result.is_draft_of(self)
+
   proposed = @with_edges(proposal.map(arc => Edge.fixed(arc.from, arc.to)))
   labels = zoning.search(Links.new(proposed))
   var edges = copy @edges
   for index, edge in proposed.edges {
+    invariant every at, arc in proposal {
+      edges[at]
+        == if at < index and labels[arc.from] == labels[arc.to] {
+          proposed.edges[at]
+        } else {
+          @edges[at]
+        }
+    }
+
     if labels[edge.from] == labels[edge.to] { edges[index] = edge }
   }
 
-  @with_edges(edges)
+  draft = @with_edges(edges)
+  proof adopting_loses_nothing(self, proposed, labels, draft)
+  draft
 }
 
 // The same nodes, with other edges.
@@ -96,6 +124,17 @@ pub spec fn Graph.keeps_routes(self, directions: [Direction]) -> Bool {
   directions.size == @edges.size and every from in 0..@node_count {
     every to in 0..@node_count {
       if @can_reach(from, to) { has_route(@arcs(directions), from, to) }
+    }
+  }
+}
+
+// Whether each direction of the edge would lose a route, even with all the others left as they are.
+pub spec fn Graph.needs_both_ways(self, index: Int) -> Bool {
+  opaque
+
+  0 <= index < @edges.size and every arc: Arc {
+    if @edges[index].allows(arc) {
+      not @keeps_routes(@today().with_item_at(index, :one_way(arc)))
     }
   }
 }

@@ -31,7 +31,7 @@ internal proof fn open_edge_is_a_route(
   to: Int,
 ) {
   require directions.size == graph.edges.size, graph.is_open(directions, edge, from, to)
-  claim has_route(graph.arcs(directions), from, to)
+  claim has_arc(graph.arcs(directions), from, to) and has_route(graph.arcs(directions), from, to)
 
   prove graph.edges[edge].arcs(directions[edge]).has(Arc { from, to })
   prove graph.arcs(directions).has(Arc { from, to })

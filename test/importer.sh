@@ -27,6 +27,7 @@ fn main() {
   }
 
   _ = graph.keep_reachable() catch obstacle { _ = "{obstacle}" }
+  _ = graph.plan_site()
   _ = graph.spread_load()
   _ = graph.spread_load_within(Limit.of(limit) else return) catch overload { _ = "{overload}" }
 }
