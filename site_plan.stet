@@ -50,15 +50,6 @@ fn Graph.adopt(self, proposal: [Arc]) -> Graph {
   labels = zoning.search(Links.new(proposed))
   var edges = copy @edges
   for index, edge in proposed.edges {
-    invariant every at, arc in proposal {
-      edges[at]
-        == if at < index and labels[arc.from] == labels[arc.to] {
-          proposed.edges[at]
-        } else {
-          @edges[at]
-        }
-    }
-
     if labels[edge.from] == labels[edge.to] { edges[index] = edge }
   }
 

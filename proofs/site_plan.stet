@@ -13,11 +13,6 @@ internal spec fn Graph.is_bridge_in_zone(self, labels: [Int], edge: Int) -> Bool
   any side: List<Bool> { @splits_a_zone(labels, side, edge) }
 }
 
-internal proof fn split_shows(graph: Graph, labels: [Int], side: List<Bool>, edge: Int) {
-  require graph.splits_a_zone(labels, side, edge)
-  claim graph.is_bridge_in_zone(labels, edge)
-}
-
 // Whether this is the other graph, with directions chosen for some of its free edges.
 spec fn Graph.narrows(self, graph: Graph) -> Bool {
   @node_count == graph.node_count
@@ -53,11 +48,7 @@ proof fn route_stays_open(
   arcs_are_open_edges(graph, directions)
   prove every edge: Int, a: Int, b: Int {
     if graph.is_open(directions, edge, a, b) { has_arc(other.arcs(wider), a, b) }
-  } by {
-    open_edge_is_a_route(other, wider, edge, a, b)
   }
-
-  route_stays(graph.arcs(directions), other.arcs(wider), from, to)
 }
 
 // The draft has all of the proposal's routes, and so a way back along each edge that it fixed.
@@ -77,6 +68,7 @@ proof fn adopting_loses_nothing(graph: Graph, proposed: Graph, labels: [Int], dr
     if draft.can_go(edge, from, to) {
       open_edge_is_a_route(draft, draft.today(), edge, from, to)
     } else {
+      // The edge was fixed the other way, so its ends share a zone of the proposal.
       prove proposed.can_reach(from, to)
       route_stays_open(proposed, proposed.today(), draft, draft.today(), from, to)
     }
@@ -107,7 +99,6 @@ proof fn draft_plan_will_do(graph: Graph, draft: Graph, labels: [Int], direction
     (direction is :two_way) == graph.needs_both_ways(edge)
   }
 
-  prove graph.allows(directions)
   prove every from in 0..graph.node_count {
     every to in 0..graph.node_count {
       not graph.can_reach(from, to) or has_route(graph.arcs(directions), from, to)
@@ -141,8 +132,6 @@ proof fn one_way_will_do(graph: Graph, directions: [Direction], edge: Int, arc: 
   } by {
     route_stays_open(graph, directions, graph, alone, from, to)
   }
-
-  prove graph.edges[edge].allows(arc) and graph.keeps_routes(alone)
 }
 
 proof fn bridge_needs_both_ways(graph: Graph, draft: Graph, labels: [Int], edge: Int) {
@@ -153,6 +142,7 @@ proof fn bridge_needs_both_ways(graph: Graph, draft: Graph, labels: [Int], edge:
   prove every side: List<Bool> {
     if draft.splits_a_zone(labels, side, edge) { graph.needs_both_ways(edge) }
   } by {
+    // Fixing edges doesn't change which nodes they join.
     prove graph.splits_a_zone(labels, side, edge)
     prove every arc: Arc {
       if graph.edges[edge].allows(arc) {
@@ -173,6 +163,8 @@ proof fn no_way_back(graph: Graph, labels: [Int], side: [Bool], edge: Int, arc: 
 
   arcs_are_open_edges(graph, alone)
   route_keeps_its_side(graph.arcs(alone), labels, side, arc.to, arc.from)
+
+  // That's the route that's lost.
   prove graph.can_reach(arc.to, arc.from)
 }
 
@@ -189,9 +181,6 @@ proof fn plan_shows_any_obstacle(graph: Graph, directions: [Direction], zones: [
       if graph.is_orientation(arcs) { not graph.is_all_reachable(arcs) }
     } by {
       all_reachable_keeps_routes(graph, arcs)
-      if zones.size > 1 {
-        prove zones[0].has(zones[0][0]) and zones[1].has(zones[1][0]) and zones[0].has(zones[1][0])
-      }
     }
   } else {
     one_way_plan_gives_hope(graph, directions)
@@ -204,12 +193,9 @@ proof fn one_way_routes(graph: Graph, directions: [Direction], arcs: [Arc], from
   claim has_route(graph.arcs(directions), from, to) == has_route(arcs, from, to)
 
   arcs_are_open_edges(graph, directions)
-  route_stays(graph.arcs(directions), arcs, from, to)
   prove every edge, arc in arcs { has_arc(graph.arcs(directions), arc.from, arc.to) } by {
     open_edge_is_a_route(graph, directions, edge, arc.from, arc.to)
   }
-
-  route_stays(arcs, graph.arcs(directions), from, to)
 }
 
 spec fn Graph.is_one_zone(self) -> Bool {
@@ -253,11 +239,4 @@ proof fn one_way_plan_gives_hope(graph: Graph, directions: [Direction]) {
   } by {
     one_way_routes(graph, directions, arcs, from, to)
   }
-
-  arcs_give_hope(graph, arcs)
-}
-
-proof fn arcs_give_hope(graph: Graph, arcs: List<Arc>) {
-  require graph.is_orientation(arcs), graph.is_all_reachable(arcs)
-  claim not graph.is_hopeless()
 }

@@ -43,8 +43,6 @@ internal proof fn todays_arcs_can_go(graph: Graph) {
   claim every arc in graph.arcs(graph.today()) {
     any edge in 0..graph.edges.size { graph.can_go(edge, arc.from, arc.to) }
   }
-
-  arcs_are_open_edges(graph, graph.today())
 }
 
 internal proof fn reaches_itself(graph: Graph, node: Int) {
@@ -85,13 +83,6 @@ internal spec fn never_climb(arcs: [Arc], labels: [Int]) -> Bool {
   }
 }
 
-internal proof fn today_never_climbs(graph: Graph, labels: [Int]) {
-  require graph.is_zoned_by(labels)
-  claim never_climb(graph.arcs(graph.today()), labels)
-
-  todays_arcs_can_go(graph)
-}
-
 proof fn no_route_climbs(arcs: [Arc], labels: [Int], from: Int, to: Int) {
   require never_climb(arcs, labels), 0 <= from < labels.size, 0 <= to < labels.size
   claim if has_route(arcs, from, to) { labels[to] <= labels[from] }
@@ -125,15 +116,10 @@ proof fn labels_give_zones(graph: Graph, labels: [Int], zones: [List<Int>]) {
   require graph.is_zoned_by(labels), are_listed(labels, zones, labels.size)
   claim graph.are_zones(zones)
 
-  today_never_climbs(graph, labels)
   prove every from in 0..labels.size {
     every to in 0..labels.size { not graph.can_reach(from, to) or labels[to] <= labels[from] }
   } by {
     no_route_climbs(graph.arcs(graph.today()), labels, from, to)
-  }
-
-  prove every zone in zones {
-    every other in 0..labels.size { zone.has(other) == (labels[other] == labels[zone[0]]) }
   }
 }
 

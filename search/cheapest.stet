@@ -60,8 +60,6 @@ fn Frontier.reach(edit self, node: Int, cost_so_far: F64) {
 
   @is_reached[node] = true
   for link in @links.exits(node) {
-    invariant @is_sound()
-
     if @is_reached[link.neighbor] { continue }
     is_as_written = @links.graph.edges[link.edge].from == node
     toll = if is_as_written { -@tolls[link.edge] } else { @tolls[link.edge] }

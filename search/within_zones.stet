@@ -8,11 +8,10 @@ part proofs/within_zones
 
 import ../orient {
   Arc, Direction, Edge, Graph, has_route, are_carried, empty_route, open_edge_is_a_route,
-  route_is_carried, route_keeps_its_side, split_shows, steps_keep_routes, today_never_climbs,
-  todays_arcs_can_go,
+  route_is_carried, route_keeps_its_side, steps_keep_routes, todays_arcs_can_go,
 }
 import ./links { Links }
-import ./one_way { Found, crossings, crossings_are_bridges, is_only_crossing, is_real_bridge }
+import ./one_way { Found, crossings, crossings_are_bridges, is_real_bridge }
 
 // `anchors` has one node of each zone.
 pub fn search(graph: Graph, labels: [Int], anchors: [Int]) -> List<Direction> {

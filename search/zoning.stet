@@ -42,9 +42,6 @@ pub fn search(links: Links) -> List<Int> {
   }
 
   for node in 0..node_count {
-    invariant state.links == links and state.is_sound() and state.open.is_empty()
-    invariant every done in 0..node { state.is_seen(done) }
-
     if state.places[node] == unseen { state.explore(node) }
   }
 
@@ -102,8 +99,6 @@ fn drop_above(edit starts: List<Int>, place: Int) {
   claim is_cut_at(old starts, starts, place)
 
   while starts.last() is some(start) and start > place {
-    invariant starts.size <= (old starts).size and starts == (old starts)[..starts.size]
-    invariant every at in starts.size..(old starts).size { (old starts)[at] > place }
     decreases starts.size
 
     _ = starts.pop()
@@ -117,7 +112,6 @@ fn Zoning.close_group(edit self) {
 
   start = @starts.pop() else never
   for place in start..@open.size {
-    invariant @labels.size == @places.size
     invariant every node, label in @labels {
       label
         == if (old self).is_open(node) and start <= @places[node] < place {
@@ -146,7 +140,6 @@ pub fn list(labels: [Int]) -> List<List<Int>> {
   // Where each label's nodes are in `zones`.
   var positions: List<Int?> = List.filled(labels.size, none)
   for node, label in labels {
-    invariant are_listed(labels, zones, node) and positions.size == labels.size
     invariant every at, zone in zones { positions[labels[zone[0]]] == at }
     invariant every known, position in positions {
       if position is some(at) { 0 <= at < zones.size and labels[zones[at][0]] == known }

@@ -44,9 +44,6 @@ proof fn entrance_is_a_bridge(state: Search, entrance: Int) {
   surplus_counts_ways_in(state)
   prove every index, edge in graph.edges {
     (state.is_in_branch(edge.from) != state.is_in_branch(edge.to)) == (index == entrance)
-  } by {
-    prove graph.can_go(index, edge.from, edge.to)
-    prove edge.is_fixed or graph.can_go(index, edge.to, edge.from)
   }
 
   side_shows(graph, state.ranks.map(rank => rank >= state.rank(state.visit.node)), entrance)

@@ -333,6 +333,8 @@ proof fn ways_reach_everywhere(state: Search) {
   claim if state.bridges.is_empty() { walkable == state.arcs }
 
   prove state.has_ways_up(0, 0, state.visited)
+
+  // Everyone has a way to node 0, and a way from it.
   prove every node in 0..state.ranks.size { state.has_way(node, 0) }
   prove every node in 0..state.ranks.size { state.has_way(0, node) }
   prove every from in 0..state.ranks.size {

@@ -61,11 +61,6 @@ proof fn ties_leave_a_way_out(
 
   if not tied.has_no_way_out(group) { return }
   side = range_list(0, labels.size).map(node => group.has(node))
-  prove every edge: Int, from: Int, to: Int {
-    if graph.can_go(edge, from, to) and labels[from] == labels[to] and side[from] { side[to] }
-  } by {
-    prove tied.can_go(edge, from, to)
-  }
 
   prove every from in group {
     every to in 0..labels.size {
@@ -80,10 +75,6 @@ proof fn ties_leave_a_way_out(
   }
 
   prove group.has(group[0]) and any anchor in anchors { labels[anchor] == labels[group[0]] }
-  prove every anchor in anchors { group.has(anchor) }
-  prove every node in 0..labels.size { group.has(node) } by {
-    prove any anchor in anchors { labels[anchor] == labels[node] }
-  }
 }
 
 proof fn zone_is_on_one_side(graph: Graph, labels: [Int], side: [Bool], inside: Int, other: Int) {
@@ -98,9 +89,7 @@ proof fn zone_is_on_one_side(graph: Graph, labels: [Int], side: [Bool], inside: 
 
   claim side[other]
 
-  today_never_climbs(graph, labels)
   todays_arcs_can_go(graph)
-  prove graph.can_reach(inside, other)
   route_keeps_its_side(graph.arcs(graph.today()), labels, side, inside, other)
 }
 
@@ -114,17 +103,6 @@ proof fn bridges_split_zones(
   require is_tied(graph, labels, anchors, tied), is_found(tied, found)
   claim every edge in found.bridges {
     if edge < graph.edges.size { graph.is_bridge_in_zone(labels, edge) }
-  } by {
-    prove every side: List<Bool> {
-      if is_only_crossing(tied, side, edge) { graph.is_bridge_in_zone(labels, edge) }
-    } by {
-      prove every index, real in graph.edges {
-        (labels[real.from] == labels[real.to] and side[real.from] != side[real.to])
-          == (side[tied.edges[index].from] != side[tied.edges[index].to])
-      }
-
-      split_shows(graph, labels, side, edge)
-    }
   }
 }
 
@@ -183,7 +161,6 @@ proof fn route_needs_no_tie(
   images =
     range_list(0, labels.size).map(node => if labels[node] == labels[from] { node } else { anchor })
   planned = graph.arcs(directions)
-  prove every node in anchors { images[node] == anchor }
   prove every edge: Int, a: Int, b: Int {
     if tied.can_go(edge, a, b)
         and (found.bridges.has(edge) or found.arcs[edge] == Arc { from: a, to: b }) {
@@ -191,16 +168,9 @@ proof fn route_needs_no_tie(
     }
   } by {
     empty_route(planned, images[a])
-    if images[a] != images[b] {
-      prove edge < graph.edges.size
-      prove images[a] == a and images[b] == b
-      open_edge_is_a_route(graph, directions, edge, a, b)
-    }
+    if images[a] != images[b] { open_edge_is_a_route(graph, directions, edge, a, b) }
   }
 
-  prove every edge, arc in found.arcs { tied.can_go(edge, arc.from, arc.to) }
-  prove are_carried(found.arcs, planned, images)
   crossings_are_bridges(tied, found.bridges)
-  prove are_carried(crossings(tied, found.bridges), planned, images)
   route_is_carried(found.arcs + crossings(tied, found.bridges), planned, images, from, to)
 }

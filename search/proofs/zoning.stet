@@ -177,11 +177,8 @@ proof fn sound_after_exit(before: Zoning, after: Zoning, exit: Arc) {
   claim after.is_sound()
 
   prove after.is_tidy()
-  prove before.is_closed(exit.to) or every start in after.starts { start <= before.place(exit.to) }
   prove every edge: Int, from: Int, to: Int {
     if graph.can_go(edge, from, to) { after.knows_exit(from, to) }
-  } by {
-    exit_is_known(before, edge, from, to)
   }
 
   all_reach_the_exit(before, exit)
@@ -220,8 +217,6 @@ proof fn sound_after_closing(before: Zoning, after: Zoning, start: Int) {
   prove after.is_tidy()
   prove every edge: Int, from: Int, to: Int {
     if graph.can_go(edge, from, to) { after.knows_exit(from, to) }
-  } by {
-    exit_is_known(before, edge, from, to)
   }
 
   prove every from: Int, to: Int {
@@ -240,19 +235,15 @@ proof fn all_labels_are_right(state: Zoning) {
 
   claim graph.is_zoned_by(state.labels)
 
-  prove every node in 0..graph.node_count { state.is_closed(node) }
   prove every index, edge in graph.edges {
     state.knows_exit(edge.from, edge.to) and (edge.is_fixed or state.knows_exit(edge.to, edge.from))
   } by {
     exit_is_known(state, index, edge.from, edge.to)
-    if not edge.is_fixed { exit_is_known(state, index, edge.to, edge.from) }
   }
 
   prove every from in 0..graph.node_count {
     every to in 0..graph.node_count {
       state.labels[from] != state.labels[to] or graph.can_reach(from, to)
     }
-  } by {
-    route_is_real(state, from, to)
   }
 }
