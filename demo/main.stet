@@ -23,6 +23,18 @@ fn plan_corridors(corridors: List<Edge>) {
   for arc in arcs { Console.print("  {rooms[arc.from]} -> {rooms[arc.to]}") }
 }
 
+fn plan_site(corridors: List<Edge>) {
+  plan = Graph.new(rooms.size, corridors).plan_site()
+  for index, corridor in corridors {
+    match plan.directions[index] {
+      :one_way(arc) => Console.print("  {rooms[arc.from]} -> {rooms[arc.to]}")
+      :two_way => Console.print("  {rooms[corridor.from]} <-> {rooms[corridor.to]}")
+    }
+  }
+
+  for zone in plan.zones { Console.print("  Zone: {names_of(zone, rooms)}") }
+}
+
 const people: List<Text> = ["Ann", "Bo", "Cy"]
 
 // A chore goes to the person that its arc points to.
@@ -51,6 +63,8 @@ fn main() {
   plan_corridors(corridors)
   Console.print("With a door from the shop to the lobby:")
   plan_corridors(corridors + [Edge.free(4, 0)])
+  Console.print("A site plan, without that door:")
+  plan_site(corridors)
 
   chores = [
     Chore { name: "dishes", between: Edge.free(0, 1) },

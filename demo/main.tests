@@ -10,6 +10,13 @@ const expected = """
     lobby -> cafe
     cafe -> shop
     shop -> lobby
+  A site plan, without that door:
+    fossils -> lobby
+    gems -> fossils
+    cafe -> gems
+    lobby -> cafe
+    cafe <-> shop
+    Zone: lobby, fossils, gems, cafe, shop
   At most 1 chore each:
     5 chores can only go to: Ann, Bo, Cy
   At most 2 chores each:
@@ -20,7 +27,7 @@ const expected = """
     bins: Ann
   """
 
-test "the demo shows a refusal and an answer for each goal" {
+test "the demo shows an answer for each goal, and a refusal for those that can refuse" {
   var stdout = FakeStdout.new()
   code = with Console = edit stdout, Log = FakeLog.new() { main() }
   expect code == 0
