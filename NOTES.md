@@ -25,7 +25,7 @@ None.
 - If nobody can get into some nodes, the group with no way out may be all the others.
 - An overload names a busiest node and all the nodes that it could pass load to.
 - If the edges are as even as they can be in the directions that they're written in, none is turned.
-- A site plan doesn't favor the way that a free edge is written, and a small change to the graph may turn edges anywhere in it.
+- A site plan needn't keep free edges as they're written, even if that would lose no route, and a small change to the graph may turn edges anywhere in it.
 - The same graph always gets the same answer. Where several are equally good, another version of the package may pick another.
 - A message names at most eight nodes. The failure's fields have them all.
 - A negative node count or limit is the caller's mistake, and panics. So is a node count above 2^56. No limit is too large.

@@ -1,5 +1,5 @@
 # orient
-A Stet package that turns two-way links into one-way links. You pass a graph in which some directions may be fixed already, and pick a goal: everyone can still get everywhere, or the incoming edges are spread evenly. You get a direction for each edge, or the thing that stands in the way.
+A Stet package that turns two-way links into one-way links. You pass a graph in which some directions may be fixed already, and pick a goal: everyone can still get everywhere, or the incoming edges are spread evenly. You get a direction for each edge, or the thing that stands in the way. A third goal, the site plan, never refuses: it keeps every route, keeps trips short, and leaves an edge two-way where it must.
 
 ## Start here
 Add this folder to your project with `stet add PATH/TO/orient local/orient`. Nodes are numbered from 0, and an edge is known by its position in your list.
@@ -26,6 +26,37 @@ loads: [2, 2]
 nodes 0, 1 must take 4 edges, but a limit of 1 each allows 2
 ```
 
+## Planning a site
+A real site has dead ends and cut-off parts, which `keep_reachable` would refuse one at a time. `plan_site` takes any graph.
+
+```stet
+import local/orient { Edge, Graph }
+
+fn main() {
+  // A ring, a dead end to node 3, and a one-way exit from there.
+  ring: List<Edge> = [Edge.fixed(0, 1), Edge.free(2, 1), Edge.free(0, 2)]
+  plan = Graph.new(5, ring + [Edge.free(2, 3), Edge.fixed(3, 4)]).plan_site()
+  for edge, direction in plan.directions {
+    match direction {
+      :one_way(arc) => Console.print("{arc.from} -> {arc.to}")
+      :two_way => Console.print("edge {edge} stays two-way")
+    }
+  }
+
+  Console.print("zones: {plan.zones}")
+}
+```
+```text
+0 -> 1
+1 -> 2
+2 -> 0
+edge 3 stays two-way
+3 -> 4
+zones: [[0, 1, 2, 3], [4]]
+```
+
+*Today* means the graph as you gave it, where a free edge can be walked both ways. Two nodes share a *zone* just when each can reach the other today, so the zones show every cut-off part at once.
+
 demo/main.stet is a longer program, which gives the nodes names and handles each refusal.
 
 ## Calls
@@ -35,6 +66,7 @@ demo/main.stet is a longer program, which gives the nodes names and handles each
 | `graph.keep_reachable()` | An `Arc { from, to }` for each edge, in the same order, with a route from every node to every other. | An `Obstacle` |
 | `graph.spread_load()` | `Spread { arcs, loads }`. A node's *load* is the number of arcs that point to it, free or fixed. The busiest node's is as low as it can be, then the next busiest's, and so on. | |
 | `graph.spread_load_within(limit)` | The same spread, if no load is above the limit. | An `Overload` |
+| `graph.plan_site()` | `SitePlan { directions, zones }`, with a `Direction` for each edge, in the same order: `:one_way(arc)` or `:two_way`. | |
 
 A refusal lists its nodes in rising order, and prints as a short message.
 - `:bridge(Bridge { edge, side })` names a free edge that's the only link between the nodes of `side` and the rest.
@@ -47,7 +79,7 @@ The searches themselves are proved, so nothing below rests on a check at run tim
 **Every graph gets an answer.** Each call ends, and none panics, as long as there's enough memory. The same graph always gets the same answer.
 
 Directions
-- Each edge gets exactly one direction, and a fixed edge keeps its own.
+- Each edge gets exactly one direction, unless it's free and a site plan leaves it two-way. A fixed edge keeps its own.
 - `Edge.free` and `Edge.fixed` make the edges that they say.
 - `Graph.new` accepts just those lists of edges whose ends are all in the graph, and keeps them as they were. Otherwise it names the first edge with an end outside the graph, and that end.
 
@@ -63,7 +95,13 @@ Loads
 - A limit that's met doesn't change the spread, and no load is above it. A limit is refused only if no directions meet it.
 - The nodes that a refusal names get at least `forced` edges under any directions, which is more than the limit allows them. They're a busiest node of `spread_load`'s answer and all the nodes that it could pass load to, and no others.
 
-The claims are on the four calls, in orient.stet, reachability.stet and loads.stet. The reasons are in proofs/ and search/proofs/.
+Site plans
+- Wherever there's a route from one node to another today, there's one in the plan.
+- An edge stays two-way just when each of its directions would lose a route, even with all other edges left as they are today.
+- Every node is in exactly one zone, with just the nodes that it can get to and back from today. A zone's nodes are in rising order, and the zones are in the order of their lowest nodes.
+- `keep_reachable` succeeds just when the plan has no two-way edge and at most one zone.
+
+The claims are on the five calls, in orient.stet, reachability.stet, loads.stet and site_plan.stet. The reasons are in proofs/ and search/proofs/.
 
 ### Where the proofs stop
 - They say that a call ends, but not how soon, or in how much memory. Memory grows with the node count as well as the edges, so limit a count that comes from outside.
@@ -72,10 +110,32 @@ The claims are on the four calls, in orient.stet, reachability.stet and loads.st
 
 ## What's only tested
 - Which group is named when a fixed edge is the only link. If nothing else is in the way, it's the side that the edge points to.
+- The length of a site plan's trips.
 - The wording of messages.
 - Speed.
 
-The tests also compare each call with a trial of all possible directions, on every graph of three nodes and up to four edges and on small random ones. That would catch a claim which says the wrong thing.
+The tests also compare the reachability and load calls with a trial of all possible directions, on every graph of three nodes and up to four edges and on small random ones. They compare site plans with a slow, plain account of the rules, on every graph of three nodes and up to three edges and on random ones. That would catch a claim which says the wrong thing.
+
+## A site plan's trips
+A *trip* is the fewest edges from one node to another. **A plan's trips are short, but aren't the shortest possible.** The package simulates traffic until it has sorted itself into one-way lanes, and follows those wherever that loses no route.
+
+| Grid, numbered row by row | Mean trip today | In the plan | Longest today | In the plan |
+|-|-|-|-|-|
+| 10 by 10 | 6.7 | 7.9 | 18 | 20 |
+| 20 by 20 | 13.3 | 14.7 | 38 | 40 |
+| 30 by 30 | 20.0 | 21.5 | 58 | 58 |
+
+`keep_reachable` ignores trips, and on that 20 by 20 grid gives a mean of 73.7 and a longest of 399.
+
+The tests allow 1.5 times today's for a grid's mean and longest trips, and for a town's mean. A *town* is a grid with a random tenth of its edges removed, a tenth of the rest fixed, and 20 to 30 dead ends added. These are the worst that slow/trips.stet finds, in 300 of each size, numbered, ordered and written at random:
+
+| Site | Mean trip, times today's | Longest trip, times today's |
+|-|-|-|
+| Grids from 10 by 10 to 19 by 19 | 1.23 | 1.23 |
+| Grids from 20 by 20 to 30 by 30 | 1.12 | 1.08 |
+| Towns from 20 by 20 to 30 by 30 | 1.19 | 1.21 |
+
+In 60,000 numberings of the 10 by 10 grid, the worst were 1.27 and 1.33. Other sites may have to grow more: a single ring's trips about double, whatever the plan.
 
 ## Speed
 `keep_reachable` takes time in proportion to the graph's size. The load calls run rounds of path reversal, and each round takes about that long. Nothing recurses, and only memory limits a graph's size.
@@ -90,3 +150,12 @@ These are the slowest of the twelve shapes in test/large.stet, on one core:
 That test fails if either call goes over its limit on any shape, at about a million edges. It times `spread_load` again with each shape's free edges written toward a random node. A limit is three or more times the usual time, and is scaled to the machine by timing a sort.
 
 On other shapes the load calls can grow faster than the graph, since the number of rounds can grow with the square root of the edges. The slowest that we know is a square grid with an extra fixed edge into each node of its two diagonals. At a million edges it takes about 4 s, or 25 s if its nodes and edges are numbered at random. So give nearby nodes nearby numbers where you can.
+
+`plan_site` makes 128 searches for cheapest routes, whatever the graph, so its time grows a little faster than the graph. test/large_sites.stet fails if a site of 100,000 edges takes over 10 s. It used 30 MB at that size, and 270 MB at a million edges.
+
+| Site | 100,000 edges | Numbered at random | 1 million edges | Numbered at random |
+|-|-|-|-|-|
+| Grid | 1.1 s | 1.1 s | 15 s | 28 s |
+| Town | 1.4 s | 1.4 s | 23 s | 32 s |
+| Ring | 0.2 s | 1.5 s | 3 s | 39 s |
+| Path | 0.2 s | 1.6 s | 3 s | 43 s |
