@@ -34,9 +34,23 @@ internal proof fn open_edge_is_a_route(
   claim has_arc(graph.arcs(directions), from, to) and has_route(graph.arcs(directions), from, to)
 
   prove graph.edges[edge].arcs(directions[edge]).has(Arc { from, to })
+
+  // This saves the prover a long search.
+  arc_is_listed(graph, directions, edge, Arc { from, to }, graph.edges.size)
   prove graph.arcs(directions).has(Arc { from, to })
 
   one_step(graph.arcs(directions), from, to)
+}
+
+proof fn arc_is_listed(graph: Graph, directions: [Direction], edge: Int, arc: Arc, end: Int) {
+  require directions.size == graph.edges.size, 0 <= edge < end <= graph.edges.size
+  require graph.edges[edge].arcs(directions[edge]).has(arc)
+  decreases end
+  claim range_list(0, end).flat_map(index => graph.edges[index].arcs(directions[index])).has(arc)
+
+  prove range_list(0, end) == range_list(0, end - 1) + [end - 1]
+
+  if edge < end - 1 { arc_is_listed(graph, directions, edge, arc, end - 1) }
 }
 
 internal proof fn todays_arcs_can_go(graph: Graph) {

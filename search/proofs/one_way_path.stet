@@ -29,6 +29,9 @@ spec fn Search.is_on_a_path(self) -> Bool {
 
   claim if result {
     @links.graph.is_orientation(@arcs) and @has_ranks() and @is_in_range(@visit)
+  } by {
+    // Without this, the proof only just passes here, and may not in a program that imports us.
+    deepest_is_in_range(self)
   }
 
   claim if result {
@@ -54,6 +57,10 @@ spec fn Search.is_on_a_path(self) -> Bool {
       @visit_at(depth).fixed_surplus
         == surplus(@links.graph, @ranks, @rank(@visit_at(depth).node), @share_end(depth))
     }
+}
+
+proof fn deepest_is_in_range(state: Search) {
+  claim state.is_in_range(state.visit_at(state.path.size)) == state.is_in_range(state.visit)
 }
 
 // Whether each node that has been visited has a rank of its own.
