@@ -1,19 +1,21 @@
 # Notes
 
 ## Open questions
-None.
+- What should become of a chore that nobody who's here can take? That's a fixed edge into someone who's away, or an edge with both ends away, which includes a loop. The ticket doesn't say, and any answer would break rule 1 or rule 11. So the call is refused, and names the first such edge. In particular, a fixed chore isn't handed to the other party, though the ticket says that a shared chore is.
 
 ## Rules that must always hold
 1. A fixed edge never changes. Every free edge gets exactly one direction, unless a site plan leaves it two-way (rule 9).
 2. After `keep_reachable` makes the corridors one-way, everyone can still get everywhere.
 3. That is refused only when it can't be done, and the refusal names a real bridge or a real group with no way out.
-4. No other choice of directions spreads the incoming edges more evenly.
+4. No other choice of directions spreads the incoming edges more evenly. While some nodes are away, that's among the choices that give them nothing.
 5. Nobody is given more edges than the limit.
 6. A limit is refused only when it can't be met, and the refusal names a set of nodes that's forced to take more edges than it allows.
 7. Every graph gets directions or a refusal. No call panics or runs forever.
 8. A site plan loses no route that there is today.
 9. An edge stays two-way only in a site plan, and just when making it one-way, either way, would lose a route.
 10. Every graph gets a site plan, with its true zones.
+11. Nobody who's away is given a chore.
+12. Covering for those who are away is refused only for a number that isn't a node, or for a chore that nobody who's here can take, and the refusal names it.
 
 ## Other rules
 - An edge may join a node to itself, and adds one to that node's load. Several edges may join the same two nodes, and two such edges aren't a bridge.
@@ -24,7 +26,9 @@ None.
 - A bridge's `side` is the one without node 0. A fixed edge that's the only link is reported as a group with no way out, unless another obstacle is named instead.
 - If nobody can get into some nodes, the group with no way out may be all the others.
 - An overload names a busiest node and all the nodes that it could pass load to.
-- If the edges are as even as they can be in the directions that they're written in, none is turned.
+- If the edges are as even as they can be in the directions that they're written in, none is turned. While some nodes are away, that holds if the edges also give them nothing.
+- The order of an away list, and any repeats, make no difference to the spread. An empty list gives exactly the ordinary one.
+- The first number in an away list that isn't a node is named ahead of any chore that nobody can take.
 - A site plan needn't keep free edges as they're written, even if that would lose no route, and a small change to the graph may turn edges anywhere in it.
 - The same graph always gets the same answer. Where several are equally good, another version of the package may pick another.
 - A message names at most eight nodes. The failure's fields have them all.
