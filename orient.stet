@@ -11,6 +11,7 @@ must be proved
 
 part reachability
 part loads
+part away
 part site_plan
 part proofs/routes
 part proofs/counting

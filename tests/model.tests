@@ -115,6 +115,11 @@ pub fn most_even_loads(graph: Graph) -> List<Int> {
     else panic("every graph has an orientation")
 }
 
+// The orientations that give nothing to a node that's away.
+pub fn all_covers(graph: Graph, away: [Int]) -> List<List<Arc>> {
+  all_orientations(graph).filter(arcs => arcs.all(arc => not away.has(arc.to)))
+}
+
 // The giver, and each node that reversing some path of free edges would move its load to.
 pub fn could_take_load(graph: Graph, arcs: [Arc], giver: Int) -> List<Int> {
   var takers = Set.of([giver])
