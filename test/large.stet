@@ -11,6 +11,10 @@ const default_edge_count = 1_000_000
 // would take about 400 on `tails`.
 const reachability_sorts = 100
 const rewritten_load_sorts = 400
+const away_load_sorts = 400
+
+// Each shape is also spread with a few of its nodes away, and with half of them.
+const away_percents = [1, 50]
 
 table Shape | load_sorts: Int {
   ring      | 250
@@ -182,6 +186,24 @@ fn distances_from(graph: Graph, start: Int) -> List<Int> {
   distances
 }
 
+data Holiday { graph: Graph, away: List<Int> }
+
+// Sends nodes away at random, and drops the edges that only they could have taken.
+fn holiday_in(graph: Graph, percent: Int, edit rng: random.Rng) -> Holiday {
+  is_away = List.filled_by(graph.node_count, _ => rng.below(100) < percent)
+  edges =
+    graph.edges.filter(edge => not is_away[edge.to] or not (edge.is_fixed or is_away[edge.from]))
+  Holiday {
+    graph: Graph.new(graph.node_count, edges) catch e { panic("{e}") },
+    away: List.filled_by(graph.node_count, node => node).filter(node => is_away[node]),
+  }
+}
+
+fn is_covered(holiday: Holiday) -> Bool {
+  loads = holiday.graph.spread_load_while_away(holiday.away).loads catch _ { return false }
+  holiday.away.all(node => loads[node] == 0) and loads.sum() == holiday.graph.edges.size
+}
+
 fn can_reach_all(graph: Graph) -> Bool {
   _ = graph.keep_reachable() catch _ { return false }
   true
@@ -231,6 +253,13 @@ fn is_on_time(shape: Shape, graph: Graph, edit rng: random.Rng) -> Bool {
     })
 }
 
+fn is_covered_on_time(holiday: Holiday) -> Bool {
+  var is_answered = false
+  title = "loads, with {holiday.away.size} away,"
+  is_fast(title, holiday.graph, away_load_sorts, () => { is_answered = is_covered(holiday) })
+    and is_answered
+}
+
 fn is_right(expected: Sample) -> Bool {
   graph = expected.graph
   busiest = graph.spread_load().loads.max() else panic("every sample has nodes")
@@ -247,7 +276,7 @@ fn main() -> u8 {
     else => return 2
   }
 
-  var rng = random.new(7)
+  var rng = random.new(7), away_rng = random.new(7)
   for shape in Shape.all {
     expected = sample(shape, size)
     graph = expected.graph
@@ -260,6 +289,13 @@ fn main() -> u8 {
     if not is_on_time(shape, graph, edit rng) {
       Log.line("a call on {shape.name} is too slow")
       return 1
+    }
+
+    for percent in away_percents {
+      if not is_covered_on_time(holiday_in(graph, percent, edit away_rng)) {
+        Log.line("the spread of {shape.name} with {percent}% away is wrong or too slow")
+        return 1
+      }
     }
   }
 
