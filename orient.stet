@@ -16,6 +16,7 @@ part site_plan
 part proofs/routes
 part proofs/counting
 part proofs/passing
+part proofs/away
 part proofs/zones
 part proofs/site_plan
 

@@ -29,6 +29,7 @@ fn main() {
   _ = graph.keep_reachable() catch obstacle { _ = "{obstacle}" }
   _ = graph.plan_site()
   _ = graph.spread_load()
+  _ = graph.spread_load_while_away([a, limit]) catch no_cover { _ = "{no_cover}" }
   _ = graph.spread_load_within(Limit.of(limit) else return) catch overload { _ = "{overload}" }
 }
 END
