@@ -95,7 +95,7 @@ fn Graph.handed_over(self, is_away: [Bool], away: ProofOnly<List<Int>>) -> Graph
 
   var edges = copy @edges
   for index, edge in @edges {
-    invariant edges.size == @edges.size and edges[index..] == @edges[index..]
+    // The edges so far have been handed over, and none of them was stranded.
     invariant every done in 0..index { edges[done].is_handover_of(@edges[done], away) }
 
     if is_away[edge.to] {

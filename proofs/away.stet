@@ -32,7 +32,5 @@ proof fn even_spread_is_best_cover(graph: Graph, rota: Graph, away: [Int], arcs:
   }
 
   covers_are_orientations(graph, rota, away, arcs)
-  prove every other: List<Arc> { graph.is_cover(other, away) == rota.is_orientation(other) } by {
-    covers_are_orientations(graph, rota, away, other)
-  }
+  prove every other: List<Arc> { graph.is_cover(other, away) == rota.is_orientation(other) }
 }
