@@ -50,6 +50,20 @@ fn share_chores(chores: [Chore], limit: Size) {
   for index, arc in spread.arcs { Console.print("  {chores[index].name}: {people[arc.to]}") }
 }
 
+fn cover_chores(chores: [Chore], away: [Int]) {
+  household = Graph.new(people.size, chores.map(chore => chore.between))
+  spread = household.spread_load_while_away(away) catch no_cover {
+    match no_cover {
+      :no_such_node(number) => Console.print("  Nobody has the number {number}")
+      :nobody_can_take(edge) => Console.print("  Nobody else can do the {chores[edge].name}")
+    }
+
+    return
+  }
+
+  for index, arc in spread.arcs { Console.print("  {chores[index].name}: {people[arc.to]}") }
+}
+
 fn main() {
   // An escalator runs from the gems up to the fossils.
   corridors: List<Edge> = [
@@ -77,5 +91,10 @@ fn main() {
   for limit in 1..=2 {
     Console.print("At most {limit.with_noun("chore")} each:")
     share_chores(chores, limit)
+  }
+
+  for away in 0..=1 {
+    Console.print("While {people[away]} is away:")
+    cover_chores(chores, [away])
   }
 }

@@ -25,6 +25,14 @@ const expected = """
     cooking: Bo
     shopping: Cy
     bins: Ann
+  While Ann is away:
+    dishes: Bo
+    laundry: Bo
+    cooking: Bo
+    shopping: Cy
+    bins: Cy
+  While Bo is away:
+    Nobody else can do the cooking
   """
 
 test "the demo shows an answer for each goal, and a refusal for those that can refuse" {
