@@ -26,6 +26,29 @@ loads: [2, 2]
 nodes 0, 1 must take 4 edges, but a limit of 1 each allows 2
 ```
 
+## While some people are away
+Keep the same graph, and name the nodes that are away. They get no chores, and the others share the load as evenly as that allows.
+
+```stet
+import local/orient { Edge, Graph }
+
+fn main() {
+  // Three people, and two chores for each pair of them.
+  pairs: List<Edge> = [Edge.free(0, 1), Edge.free(1, 2), Edge.free(0, 2)]
+  chores = Graph.new(3, pairs + pairs)
+  Console.print("everyone here: {chores.spread_load().loads}")
+  Console.print("1 away: {chores.spread_load_while_away([1]).loads}")
+  _ = chores.spread_load_while_away([1, 2]) catch no_cover { Console.print("{no_cover}") }
+}
+```
+```text
+everyone here: [2, 2, 2]
+1 away: [3, 0, 3]
+edge 1 can only go to a node that's away
+```
+
+A chore that nobody who's here can take is refused: one whose parties are both away, or one that's fixed on someone who's away.
+
 ## Planning a site
 A real site has dead ends and cut-off parts, which `keep_reachable` would refuse one at a time. `plan_site` takes any graph.
 
@@ -66,12 +89,15 @@ demo/main.stet is a longer program, which gives the nodes names and handles each
 | `graph.keep_reachable()` | An `Arc { from, to }` for each edge, in the same order, with a route from every node to every other. | An `Obstacle` |
 | `graph.spread_load()` | `Spread { arcs, loads }`. A node's *load* is the number of arcs that point to it, free or fixed. The busiest node's is as low as it can be, then the next busiest's, and so on. | |
 | `graph.spread_load_within(limit)` | The same spread, if no load is above the limit. | An `Overload` |
+| `graph.spread_load_while_away(away)` | A `Spread` in which each node of the list `away` has a load of 0, and the others' loads are as even as that allows. | A `NoCover` |
 | `graph.plan_site()` | `SitePlan { directions, zones }`, with a `Direction` for each edge, in the same order: `:one_way(arc)` or `:two_way`. | |
 
 A refusal lists its nodes in rising order, and prints as a short message.
 - `:bridge(Bridge { edge, side })` names a free edge that's the only link between the nodes of `side` and the rest.
 - `:no_way_out(group)` names some of the nodes, but not all, that nobody could leave. Any edge between them and the rest is fixed to point in.
 - `Overload { nodes, forced, limit }` names nodes that must take `forced` edges between them, which is more than `limit` each. Those are the edges with both ends among them, and the fixed edges that point in.
+- `:no_such_node(number)` is a `NoCover` that names the first number in the away list that isn't a node.
+- `:nobody_can_take(edge)` is a `NoCover` that names the first edge that could only point to an away node. It's fixed to point to one, or both its ends are away.
 
 ## What's proved
 The searches themselves are proved, so nothing below rests on a check at run time.
@@ -95,13 +121,20 @@ Loads
 - A limit that's met doesn't change the spread, and no load is above it. A limit is refused only if no directions meet it.
 - The nodes that a refusal names get at least `forced` edges under any directions, which is more than the limit allows them. They're a busiest node of `spread_load`'s answer and all the nodes that it could pass load to, and no others.
 
+While some are away
+- No edge points to a node that's away, so its load is 0. The `loads` are the true counts.
+- No other directions that give those nodes nothing do better when loads are compared from the busiest node down, or put less load in total above any mark.
+- If the edges give those nodes nothing and are that even as they're written, none is turned.
+- An empty list gives exactly `spread_load`'s answer. A list's order and repeats don't change the spread, or whether there is one.
+- The call is refused just when the list has a number that isn't a node, or when every choice of directions gives an edge to a node that's away. It names the first such number, or if there's none, the first edge that nobody who's here can take.
+
 Site plans
 - Wherever there's a route from one node to another today, there's one in the plan.
 - An edge stays two-way just when each of its directions would lose a route, even with all other edges left as they are today.
 - Every node is in exactly one zone, with just the nodes that it can get to and back from today. A zone's nodes are in rising order, and the zones are in the order of their lowest nodes.
 - `keep_reachable` succeeds just when the plan has no two-way edge and at most one zone.
 
-The claims are on the five calls, in orient.stet, reachability.stet, loads.stet and site_plan.stet. The reasons are in proofs/ and search/proofs/.
+The claims are on the six calls, in orient.stet, reachability.stet, loads.stet, away.stet and site_plan.stet. The reasons are in proofs/ and search/proofs/.
 
 ### Where the proofs stop
 - They say that a call ends, but not how soon, or in how much memory. Memory grows with the node count as well as the edges, so limit a count that comes from outside.
@@ -114,7 +147,7 @@ The claims are on the five calls, in orient.stet, reachability.stet, loads.stet 
 - The wording of messages.
 - Speed.
 
-The tests also compare the reachability and load calls with a trial of all possible directions, on every graph of three nodes and up to four edges and on small random ones. They compare site plans with a slow, plain account of the rules, on every graph of three nodes and up to three edges and on random ones. That would catch a claim which says the wrong thing.
+The tests also compare the reachability and load calls with a trial of all possible directions, on every graph of three nodes and up to four edges and on small random ones. For `spread_load_while_away` it's up to three edges, with each choice of who's away. They compare site plans with a slow, plain account of the rules, on every graph of three nodes and up to three edges and on random ones. That would catch a claim which says the wrong thing.
 
 ## A site plan's trips
 A *trip* is the fewest edges from one node to another. **A plan's trips are short, but aren't the shortest possible.** The package simulates traffic until it has sorted itself into one-way lanes, and follows those wherever that loses no route.
@@ -148,6 +181,8 @@ These are the slowest of the twelve shapes in test/large.stet, on one core:
 | About 10 million | 2.6 s | 18 s | 1.4 GB |
 
 That test fails if either call goes over its limit on any shape, at about a million edges. It times `spread_load` again with each shape's free edges written toward a random node. A limit is three or more times the usual time, and is scaled to the machine by timing a sort.
+
+`spread_load_while_away` makes one pass over the list and one over a copy of the edges, and then runs the same search. That test also times it on each shape with 1% and with half of the nodes away. The slowest took 0.8 s at a million edges, and 13 s at 10 million. A graph that's nearly even as it's written loses that head start when load has to move: a grid of a million edges that's written row by row takes 0.02 s with everyone here, and 0.8 s with 1% away.
 
 On other shapes the load calls can grow faster than the graph, since the number of rounds can grow with the square root of the edges. The slowest that we know is a square grid with an extra fixed edge into each node of its two diagonals. At a million edges it takes about 4 s, or 25 s if its nodes and edges are numbered at random. So give nearby nodes nearby numbers where you can.
 
