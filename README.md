@@ -100,9 +100,9 @@ A refusal lists its nodes in rising order, and prints as a short message.
 - `:nobody_can_take(edge)` is a `NoCover` that names the first edge that could only point to an away node. It's fixed to point to one, or both its ends are away.
 
 ## What's proved
-The searches themselves are proved, so nothing below rests on a check at run time.
+The searches themselves are proved, so none of these rules rests on a check at run time.
 
-**Every graph gets an answer.** Each call ends, and none panics, as long as there's enough memory. The same graph always gets the same answer.
+**Every graph gets an answer.** Each call ends, and none panics, as long as there's enough memory and the node count and limit are in range (see *Where the proofs stop*). The same graph always gets the same answer.
 
 Directions
 - Each edge gets exactly one direction, unless it's free and a site plan leaves it two-way. A fixed edge keeps its own.
@@ -113,17 +113,19 @@ Reachability
 - After `keep_reachable`, there's a route from every node to every other.
 - An obstacle is a real bridge or a real group with no way out, and then no choice of directions would have worked.
 - A bridge's `side` is the one without node 0.
-- A graph in which a fixed edge is the only link is refused, and that edge is never called a bridge. The refusal is a group with no way out, unless it names another edge that's a bridge.
+- If a fixed edge is the only link between some nodes and the rest, the graph is refused. The refusal names a group with no way out, or some other edge that's a bridge.
 
 Loads
-- A spread's `loads` are the true counts. No other directions give a lower top load, do better when loads are compared from the busiest node down, or put less load in total above any mark that you choose.
+- A spread's `loads` are the true counts.
+- No other directions are more even. The busiest node's load is as low as it can be, then the next busiest's, and so on. And whatever number you pick, the total by which loads go over it is as small as it can be.
 - If the edges are that even as they're written, none is turned.
 - A limit that's met doesn't change the spread, and no load is above it. A limit is refused only if no directions meet it.
-- The nodes that a refusal names get at least `forced` edges under any directions, which is more than the limit allows them. They're a busiest node of `spread_load`'s answer and all the nodes that it could pass load to, and no others.
+- The nodes that a refusal names get at least `forced` edges under any directions, which is more than the limit allows them.
+- Those nodes are a busiest node of `spread_load`'s answer, and just the nodes that it could pass load to by turning a path of free edges.
 
 While some are away
 - No edge points to a node that's away, so its load is 0. The `loads` are the true counts.
-- No other directions that give those nodes nothing do better when loads are compared from the busiest node down, or put less load in total above any mark.
+- Of all the directions that give those nodes nothing, none are more even, in the same sense as above.
 - If the edges give those nodes nothing and are that even as they're written, none is turned.
 - An empty list gives exactly `spread_load`'s answer. A list's order and repeats don't change the spread, or whether there is one.
 - The call is refused just when the list has a number that isn't a node, or when every choice of directions gives an edge to a node that's away. It names the first such number, or if there's none, the first edge that nobody who's here can take.
