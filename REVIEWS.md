@@ -44,3 +44,49 @@ All of it was through a program that imports the package.
 - Messages and odd input: no nodes, a loop at an away node, the least and greatest Int as node numbers, the greatest as a limit, and groups of 8, 9 and 1,200 nodes. README.md's three programs print what it shows.
 - Trips on 1,500 shuffled grids (at worst 1.25 times today's mean) and 1,500 towns (1.19), and on about 30 other shapes. A binary tree of 1,023 nodes with a ring through its leaves grew 3.2 times, but I have no better plan for it.
 - Times of the load calls on about 80 graphs of a million edges, and of `plan_site` on six shapes of 100,000 edges. The ticket's shapes that I timed (grid, ring and path) kept within its 10 s, but shuffled ones took 4 to 6 s on this machine, where README.md gives 1.1 to 1.6 s.
+
+## 2027-01-08, second review, at 5125f92
+One more bug in the length of a site plan's trips, this time with no fixed edge. I saw no wrong direction, load or lost route. The bug above is still open.
+
+### Bug: long detours in a building with a staircase at each end
+**Input.** `plan_site` on `floors` floors, each a grid of 2 by `length` nodes, with staircases at two opposite corners. Every edge is free, and the site is one zone with no bridge. With `grid` and `graph_of` from tests/sites.stet:
+
+```stet
+n = 2 * length
+var edges = List<Edge>()
+for i in 0..floors {
+  edges.extend(grid(2, length).map(edge => Edge.free(edge.from + i * n, edge.to + i * n)))
+}
+
+for corner in [0, n - 1] {
+  for i in 1..floors { edges.push(Edge.free((i - 1) * n + corner, i * n + corner)) }
+}
+
+plan = graph_of(edges).plan_site()
+```
+
+**Right answer.** A mean trip of about 1.5 times today's, or less. README.md says that a plan's trips are short, and the site plan's ticket (commit 1e49254) asks for small detours "on sites in general", though it sets no number for this shape. The last column is the obvious plan, which keeps every route: the first staircase goes up, the second goes down, and each floor has the plan that `plan_site` gives one floor alone.
+
+**What it did.** These are the mean and the longest trip, over all pairs:
+
+| `floors` | `length` | Edges | Today | `plan_site` | One up, one down |
+|-|-|-|-|-|-|
+| 5 | 50 | 748 | 31.8, 54 | 89.6, 265 | 47.8, 107 |
+| 12 | 200 | 7,198 | 131.8, 211 | 631.0, 1,654 | 198.0, 416 |
+| 40 | 200 | 23,998 | 145.0, 239 | 1,357.3, 4,924 | 215.2, 444 |
+
+So the mean grows 2.8, 4.8 and 9.4 times, where 1.5 would do, and there's no warning. In the first row, one staircase's flights go down, up, down, up, and the other's the opposite, so someone going to the top has to cross every floor on the way. In the second row, the trip from node 397 to node 4,388 grows from 17 edges to 1,635.
+
+It depends a lot on the numbering. In 20 random numberings of each row, the mean grew 1.5 to 2.8 times, 2.1 to 6.0 times, and 1.5 to 16.8 times. Wider floors and a third staircase don't rule it out: ten floors of 5 by 100 grew 5.1 times (1.5 would do), five of 20 by 20 up to 2.5 times (1.4), and the second row with a middle staircase up to 5.2 times (1.4).
+
+### For the owner to decide
+- **Unused node numbers make a site plan slow.** A 10 by 10 grid is planned in 1 ms. With the same 180 edges and a node count of a million it took 8.6 s, and with 10 million just over two minutes, where `spread_load` took 0.5 s. A caller who uses their own sparse ids as node numbers would meet this. README.md says that time grows with the graph, but its table counts only edges.
+- **Milder detours, which may go with either bug.** A 40 by 40 grid with 16,000 entrances, each a fixed edge into node 0, grew 1.57 times, where 1.04 would do. Two rings of 2,000 nodes, joined at every tenth, grew 1.29 times, where opposite lanes give 1.04.
+
+### What I tried
+All of it was through programs that import the package.
+- Trips on over 200 sites, in order and shuffled, many of them against a plan known in advance: doubled corridors, streets with many stops, floors, halls in rows, rings and trees, rivers with few bridges, one-way avenues, nearest-neighbor road nets, and a plan partly carried out and then planned again.
+- 400 random graphs of 20 to 400 nodes, through development, ordinary and release builds, and through the package as it was before each of the last two tickets (d05d097 and 8cd1b8f). Every call that they share gave the same answer.
+- The same graphs with up to a third of the nodes away. No away node had a load, no path could have evened the loads further, and feeding the answer back with the list reversed and doubled turned nothing.
+- Times of the load calls on 29 shapes of about a million edges, such as bands, cubes, thick strips and random fixed chores. The slowest took 5 s in order and 11 s shuffled, which is within what the first review found.
+- The demo, whose answers are right.
