@@ -81,6 +81,7 @@ It depends a lot on the numbering. In 20 random numberings of each row, the mean
 
 ### For the owner to decide
 - **Unused node numbers make a site plan slow.** A 10 by 10 grid is planned in 1 ms. With the same 180 edges and a node count of a million it took 8.6 s, and with 10 million just over two minutes, where `spread_load` took 0.5 s. A caller who uses their own sparse ids as node numbers would meet this. README.md says that time grows with the graph, but its table counts only edges.
+- **Shuffled sites have little room under the ticket's 10 s.** A ring of 100,000 edges, numbered at random, took 2.5 to 5.6 s as `stet build` makes it, on a machine whose speed varies. README.md gives 1.5 s, and in order it took 1 s. A development build, as from `stet run`, took 4.5 to 12.4 s. That failed the gate, so test/large_sites.sh now times an ordinary build. `plan_site` itself is no faster.
 - **Milder detours, which may go with either bug.** A 40 by 40 grid with 16,000 entrances, each a fixed edge into node 0, grew 1.57 times, where 1.04 would do. Two rings of 2,000 nodes, joined at every tenth, grew 1.29 times, where opposite lanes give 1.04.
 
 ### What I tried
