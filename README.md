@@ -188,7 +188,7 @@ That test fails if either call goes over its limit on any shape, at about a mill
 
 On other shapes the load calls can grow faster than the graph, since the number of rounds can grow with the square root of the edges. The slowest that we know is a square grid with an extra fixed edge into each node of its two diagonals. At a million edges it takes about 4 s, or 25 s if its nodes and edges are numbered at random. So give nearby nodes nearby numbers where you can.
 
-`plan_site` makes 128 searches for cheapest routes, whatever the graph, so its time grows a little faster than the graph. test/large_sites.sh fails if a site of 100,000 edges takes over 10 s in a program made by `stet build`. It used 30 MB at that size, and 270 MB at a million edges.
+`plan_site` makes 128 searches for cheapest routes, whatever the graph, so its time grows a little faster than the graph. test/large_sites.stet fails if a site of 100,000 edges takes over 10 s, even in a development build. It used 30 MB at that size, and 270 MB at a million edges.
 
 | Site | 100,000 edges | Numbered at random | 1 million edges | Numbered at random |
 |-|-|-|-|-|

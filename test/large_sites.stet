@@ -2,7 +2,7 @@
 // edges.
 import orient { Edge, Graph }
 import random
-import ./sites { carried_out, graph_of, grid, ring, shuffled, town, trips, wheel }
+import ../tests/sites { carried_out, graph_of, grid, ring, shuffled, town, trips, wheel }
 
 const default_edge_count = 100_000
 
