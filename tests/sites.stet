@@ -52,6 +52,12 @@ pub fn shuffled(graph: Graph, edit rng: random.Rng) -> Graph {
   graph_of(edges)
 }
 
+// The same site, on nodes 0, `step`, twice that and so on. The nodes between them are unused.
+pub fn spaced_out(graph: Graph, step: Int) -> Graph {
+  edges = graph.edges.map(edge => Edge { ..edge, from: edge.from * step, to: edge.to * step })
+  Graph.new(graph.node_count * step, edges) catch e { panic("{e}") }
+}
+
 // The site after the plan has been carried out.
 pub fn carried_out(graph: Graph, plan: SitePlan) -> Graph {
   graph_of(List.filled_by(graph.edges.size, index => match plan.directions[index] {
