@@ -1,9 +1,13 @@
 // Fails if the way that a site is numbered makes its plan slow.
 import orient { Edge, Graph }
-import ../tests/sites { graph_of, grid, spaced_out, trips }
+import random
+import ../tests/sites { graph_of, grid, ring, shuffled, spaced_out, town, trips, wheel }
 
 // That's a second for a million.
 const time_per_node = 1us
+
+// How many times longer a site may take when it's shuffled.
+const max_slowdown = 3
 
 fn plans_a_grid_among(node_count: Int) -> Bool {
   step = node_count / 100
@@ -21,6 +25,16 @@ fn plans_a_grid_among(node_count: Int) -> Bool {
     and planned.mean() <= 10.0
     and planned.longest <= 27
     and is_fast("a grid among {node_count} nodes", graph, () => time_per_node * node_count)
+}
+
+// A site takes about as long in any numbering as in order, plus a little for each node.
+fn is_fast_in_any_numbering(title: Str, in_order: Graph, edit rng: random.Rng) -> Bool {
+  mixed = shuffled(in_order, edit rng)
+  sparse = spaced_out(mixed, rng.between(10, 30))
+  is_fast("{title}, shuffled", mixed, () => time_to_plan(in_order) * max_slowdown)
+    and is_fast("{title}, shuffled among {sparse.node_count} nodes", sparse, () => {
+      time_to_plan(in_order) * max_slowdown + time_per_node * sparse.node_count
+    })
 }
 
 fn time_to_plan(graph: Graph) -> Duration {
@@ -49,6 +63,21 @@ fn main() -> u8 {
   if not plans_a_grid_among(1_000_000) or not plans_a_grid_among(10_000_000) {
     Log.line("the plan for a grid among unused nodes is wrong or slow")
     return 1
+  }
+
+  var rng = random.new(7)
+  samples = [
+    ("ring", ring(100_000)),
+    ("corridor", grid(rng.between(2, 5), 10_000)),
+    ("town", town(150, 1_000, edit rng)),
+    ("wheel", wheel(20_000)),
+  ]
+
+  for (title, edges) in samples {
+    if not is_fast_in_any_numbering(title, graph_of(edges), edit rng) {
+      Log.line("its numbering makes the plan for a {title} slow")
+      return 1
+    }
   }
 
   0
