@@ -8,8 +8,9 @@
 // The proposal may lose routes, so it's only advice.
 
 import random
-import ../orient { Arc, Edge }
+import ../orient { Arc, Edge, Graph }
 import ./cheapest { Hop }
+import ./compact
 import ./links { Links }
 
 // These were tuned on grids, towns, ladders, wheels and random graphs. Twice the rounds would take
@@ -28,7 +29,24 @@ pub fn propose(links: Links) -> List<Arc> {
   claim never panics
   claim terminates
 
-  graph = links.graph
+  site = compact.renumber(links)
+  var arcs = links.graph.as_written()
+  for index, flow in simulate(site.graph) {
+    origin = site.origins[index]
+    edge = links.graph.edges[origin]
+    if not edge.is_fixed and flow.net < 0.0 { arcs[origin] = Arc { from: edge.to, to: edge.from } }
+  }
+
+  arcs
+}
+
+// Returns each edge's traffic after the last round.
+fn simulate(graph: Graph) -> List<Flow> {
+  claim result.size == graph.edges.size
+  claim never panics
+  claim terminates
+
+  links = Links.new(graph)
 
   // A trip toward a node is a trip from it in the mirror image.
   mirror = graph.with_edges(graph.edges.map(edge => Edge { ..edge, from: edge.to, to: edge.from }))
@@ -49,14 +67,7 @@ pub fn propose(links: Links) -> List<Arc> {
     top_toll *= toll_growth
   }
 
-  var arcs = graph.as_written()
-  for index, edge in graph.edges {
-    if not edge.is_fixed and flows[index].net < 0.0 {
-      arcs[index] = Arc { from: edge.to, to: edge.from }
-    }
-  }
-
-  arcs
+  flows
 }
 
 // Sends people out from a random node, and from others until the whole graph is covered.
