@@ -36,6 +36,28 @@ pub fn town(width: Int, dead_ends: Int, edit rng: random.Rng) -> List<Edge> {
   edges
 }
 
+// Copies of one piece. Each joint leads from its `from` in one copy to its `to` in the next.
+pub fn in_a_row(count: Int, piece: [Edge], joints: [Edge]) -> List<Edge> {
+  size = graph_of(piece).node_count
+  var edges = List<Edge>()
+  for first in 0..count * size by size {
+    edges.extend(piece.map(edge => moved(edge, first, first)))
+    if first > 0 { edges.extend(joints.map(joint => moved(joint, first - size, first))) }
+  }
+
+  edges
+}
+
+fn moved(edge: Edge, from_by: Int, to_by: Int) -> Edge {
+  Edge { ..edge, from: edge.from + from_by, to: edge.to + to_by }
+}
+
+// Floors that are grids, with staircases at two opposite corners.
+pub fn building(floors: Int, width: Int, length: Int) -> List<Edge> {
+  last = width * length - 1
+  in_a_row(floors, grid(width, length), [Edge.free(0, 0), Edge.free(last, last)])
+}
+
 fn either_way(edge: Edge, edit rng: random.Rng) -> Edge {
   if edge.is_fixed or rng.below(2) == 0 { edge } else { Edge.free(edge.to, edge.from) }
 }
@@ -101,9 +123,9 @@ pub fn trips(graph: Graph, step: Int = 1) -> Trips {
 // How many times longer the trips are in the plan than today.
 pub data Growth { mean: F64, longest: F64 }
 
-pub fn growth(graph: Graph) -> Growth {
-  today = trips(graph)
-  planned = trips(carried_out(graph, graph.plan_site()))
+pub fn growth(graph: Graph, step: Int = 1) -> Growth {
+  today = trips(graph, step)
+  planned = trips(carried_out(graph, graph.plan_site()), step)
   if planned.count != today.count { panic("the plan lost a route") }
   Growth { mean: planned.mean() / today.mean(), longest: F64(planned.longest) / F64(today.longest) }
 }

@@ -1,0 +1,36 @@
+import random
+import ./sites { building, graph_of, growth, shuffled, trips }
+
+test "five floors of 2 by 50 are one zone, and all one-way" {
+  graph = graph_of(building(5, 2, 50))
+  expect graph.edges.size == 748 and trips(graph).mean().to_fixed(2) == "31.76"
+  plan = graph.plan_site()
+  expect plan.zones.size == 1 and not plan.directions.has(:two_way)
+}
+
+test "the mean trip at most doubles in five floors of 2 by 50" {
+  in_order = graph_of(building(5, 2, 50))
+  expect growth(in_order).mean <= 2.0
+  var rng = random.new(1)
+  for _ in 0..20 { expect growth(shuffled(in_order, edit rng)).mean <= 2.0 }
+}
+
+test "the mean trip at most doubles in twelve floors of 2 by 200" {
+  set_time_limit(120s)
+  in_order = graph_of(building(12, 2, 200))
+  expect in_order.edges.size == 7_198 and trips(in_order).mean().to_fixed(2) == "131.82"
+  expect growth(in_order).mean <= 2.0
+  var rng = random.new(1)
+  for _ in 0..20 {
+    expect growth(shuffled(in_order, edit rng), step: 37).mean <= 2.0
+  }
+}
+
+test "the mean trip at most doubles in a tall building, and in one with wider floors" {
+  set_time_limit(120s)
+  (edges, edge_count) = each((building(40, 2, 200), 23_998), (building(10, 5, 100), 8_968))
+  expect edges.size == edge_count
+  var rng = random.new(1)
+  in_order = graph_of(edges)
+  expect growth(each(in_order, shuffled(in_order, edit rng)), step: 37).mean <= 2.0
+}
