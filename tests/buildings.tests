@@ -1,5 +1,5 @@
 import random
-import ./sites { building, graph_of, growth, shuffled, trips }
+import ./sites { building, graph_of, growth, random_building, sampled_growth, shuffled, trips }
 
 test "five floors of 2 by 50 are one zone, and all one-way" {
   graph = graph_of(building(5, 2, 50))
@@ -22,7 +22,7 @@ test "the mean trip at most doubles in twelve floors of 2 by 200" {
   expect growth(in_order).mean <= 2.0
   var rng = random.new(1)
   for _ in 0..20 {
-    expect growth(shuffled(in_order, edit rng), step: 37).mean <= 2.0
+    expect sampled_growth(shuffled(in_order, edit rng)).mean <= 2.0
   }
 }
 
@@ -32,5 +32,22 @@ test "the mean trip at most doubles in a tall building, and in one with wider fl
   expect edges.size == edge_count
   var rng = random.new(1)
   in_order = graph_of(edges)
-  expect growth(each(in_order, shuffled(in_order, edit rng)), step: 37).mean <= 2.0
+  expect sampled_growth(each(in_order, shuffled(in_order, edit rng))).mean <= 2.0
+}
+
+test "the mean trip at most doubles in buildings of any size, with two staircases or more" {
+  set_time_limit(120s)
+  seed = each(0..24)
+  var rng = random.new(seed)
+  in_order = graph_of(random_building(if seed < 16 { 0 } else { 1 + seed % 2 }, edit rng))
+  expect sampled_growth(each(in_order, shuffled(in_order, edit rng))).mean <= 2.0
+}
+
+test "so it does with square floors, or with very long ones" {
+  set_time_limit(120s)
+  var rng = random.new(each(0..3))
+  side = rng.between(10, 30)
+  (width, length) = each((side, side), (2, 50 * side))
+  in_order = graph_of(building(rng.between(5, 10), width, length))
+  expect sampled_growth(each(in_order, shuffled(in_order, edit rng))).mean <= 2.0
 }

@@ -52,10 +52,23 @@ fn moved(edge: Edge, from_by: Int, to_by: Int) -> Edge {
   Edge { ..edge, from: edge.from + from_by, to: edge.to + to_by }
 }
 
-// Floors that are grids, with staircases at two opposite corners.
-pub fn building(floors: Int, width: Int, length: Int) -> List<Edge> {
-  last = width * length - 1
-  in_a_row(floors, grid(width, length), [Edge.free(0, 0), Edge.free(last, last)])
+// Floors that are grids, with staircases at two opposite corners and at each node of `more`.
+pub fn building(floors: Int, width: Int, length: Int, more: [Int] = []) -> List<Edge> {
+  corners: List<Int> = [0, width * length - 1]
+  in_a_row(floors, grid(width, length), (corners + more).map(node => Edge.free(node, node)))
+}
+
+// Any building that short trips are promised for, with more staircases at random places.
+pub fn random_building(more_staircases: Int, edit rng: random.Rng) -> List<Edge> {
+  floors = mostly_small(5, 40, edit rng)
+  width = mostly_small(2, 5, edit rng)
+  length = mostly_small(50, 200, edit rng)
+  building(floors, width, length, List.filled_by(more_staircases, _ => rng.below(width * length)))
+}
+
+// Small sites are quicker to check, and leave a plan less room.
+fn mostly_small(low: Int, high: Int, edit rng: random.Rng) -> Int {
+  min(rng.between(low, high), rng.between(low, high))
 }
 
 fn either_way(edge: Edge, edit rng: random.Rng) -> Edge {
@@ -128,4 +141,11 @@ pub fn growth(graph: Graph, step: Int = 1) -> Growth {
   planned = trips(carried_out(graph, graph.plan_site()), step)
   if planned.count != today.count { panic("the plan lost a route") }
   Growth { mean: planned.mean() / today.mean(), longest: F64(planned.longest) / F64(today.longest) }
+}
+
+// The same, for the trips from about 50 nodes. They're at different places in each floor or hall.
+pub fn sampled_growth(graph: Graph) -> Growth {
+  var step = graph.node_count.ceil_div(50)
+  while step.gcd(graph.node_count) > 1 { step += 1 }
+  growth(graph, step)
 }
