@@ -6,9 +6,12 @@ import ./links { Links }
 // The last edge of a route, and what the whole route costs.
 pub data Hop { edge: Int, from: Int, to: Int, cost: F64 }
 
+// The extra cost of going the way that an edge is written, and of going the other way.
+pub data Toll { along: F64 = 0.0, against: F64 = 0.0 }
+
 type Frontier {
   links: read Links,
-  tolls: [F64],
+  tolls: [Toll],
   is_reached: List<Bool>,
   // The cost of the cheapest hop to each node so far.
   costs: List<F64>,
@@ -16,11 +19,8 @@ type Frontier {
 }
 
 // Searches from each root in turn, among the nodes that no earlier root has reached. A hop comes
-// after the one that leads to its start.
-//
-// Each edge costs 1, and has a toll. One above 0 is paid for going against the way that the edge is
-// written, and one below 0 for going that way.
-pub fn search(links: Links, tolls: [F64], roots: [Int]) -> List<Hop> {
+// after the one that leads to its start. Each edge costs 1, plus its toll.
+pub fn search(links: Links, tolls: [Toll], roots: [Int]) -> List<Hop> {
   proved require tolls.size == links.graph.edges.size
   proved require every root in roots { links.graph.has_node(root) }
   claim are_real(links.graph, result)
@@ -62,8 +62,8 @@ fn Frontier.reach(edit self, node: Int, cost_so_far: F64) {
   for link in @links.exits(node) {
     if @is_reached[link.neighbor] { continue }
     is_as_written = @links.graph.edges[link.edge].from == node
-    toll = if is_as_written { -@tolls[link.edge] } else { @tolls[link.edge] }
-    cost = cost_so_far + 1.0 + max(toll, 0.0)
+    toll = if is_as_written { @tolls[link.edge].along } else { @tolls[link.edge].against }
+    cost = cost_so_far + 1.0 + toll
     if cost < @costs[link.neighbor] {
       @costs[link.neighbor] = cost
       @hops.push(Hop { edge: link.edge, from: node, to: link.neighbor, cost }, is_cheaper)

@@ -1,28 +1,33 @@
 // Proposes directions that keep trips short, by letting traffic sort itself into lanes.
 //
-// In each round, people travel from one random place and toward another, by the cheapest routes.
-// Going against an edge's recent traffic costs a toll, which grows from round to round. At first
-// it only settles ties, so long lanes form side by side in opposite directions. By the end it's
-// worth a long detour, so the traffic on nearly every edge goes one way.
+// In each round, people travel from one place and back to it, by the cheapest routes. Going against
+// an edge's recent traffic costs a toll, whose rate grows from round to round. At first it only
+// settles ties, so long lanes form side by side in opposite directions. By the end it's worth a
+// long detour, so the traffic on nearly every edge goes one way.
 //
 // The proposal may lose routes, so it's only advice.
 
 import random
 import ../orient { Arc, Edge, Graph }
-import ./cheapest { Hop }
+import ./cheapest { Toll }
 import ./compact
 import ./links { Links }
+import ./zoning
 
-// These were tuned on grids, towns, ladders, wheels and random graphs. Twice the rounds would take
-// twice as long, and shorten a grid's trips by about 1%. The top toll ends up at about 30.
-const rounds = 64
-const first_top_toll = 0.5
-const toll_growth = 1.067
-const share_remembered = 0.75
+// These were tuned on grids, towns, buildings, wheels and random graphs. Some of the plans that
+// they prevent are rare, so run slow/trips.stet after changing one.
+const first_top_toll = 3.0
+const last_rate = 50.0
+const share_remembered = 0.7
 
-// An edge's recent traffic. `net` is how much more of it went as the edge is written than against.
-// `total` starts above 0, so that it can be divided by.
-type Flow { net: F64 = 0.0, total: F64 = 1.0 }
+// If the rate rises too fast, one end of a lane can settle against the other. That's likeliest on a
+// small site, which can also afford more rounds.
+const fewest_rounds = 48
+const most_rounds = 128
+const edge_rounds = 5_000_000
+
+// How many people have lately gone the way that an edge is written, and how many the other way.
+type Flow { along: F64 = 0.0, against: F64 = 0.0 }
 
 pub fn propose(links: Links) -> List<Arc> {
   claim links.graph.is_orientation(result)
@@ -34,7 +39,9 @@ pub fn propose(links: Links) -> List<Arc> {
   for index, flow in simulate(site.graph) {
     origin = site.origins[index]
     edge = links.graph.edges[origin]
-    if not edge.is_fixed and flow.net < 0.0 { arcs[origin] = Arc { from: edge.to, to: edge.from } }
+    if not edge.is_fixed and flow.against > flow.along {
+      arcs[origin] = Arc { from: edge.to, to: edge.from }
+    }
   }
 
   arcs
@@ -46,38 +53,82 @@ fn simulate(graph: Graph) -> List<Flow> {
   claim never panics
   claim terminates
 
+  if graph.edges.is_empty() { return [] }
   links = Links.new(graph)
+  zones = zoning.list(zoning.search(links))
 
   // A trip toward a node is a trip from it in the mirror image.
   mirror = graph.with_edges(graph.edges.map(edge => Edge { ..edge, from: edge.to, to: edge.from }))
   mirror_links = Links.new(mirror)
 
+  rounds = (edge_rounds / graph.edges.size).clamp(fewest_rounds, most_rounds)
+
+  // A larger site has busier edges, whose tolls have to start just as low.
+  first_rate = first_top_toll / F64(graph.node_count).sqrt()
+
   // The seed is fixed, so that the same graph always gets the same plan.
   var rng = random.new(0)
-  var flows = List.filled(graph.edges.size, Flow {}), top_toll = first_top_toll
-  for _ in 0..rounds {
-    tolls = flows.map(flow => top_toll * flow.net / flow.total)
+  var flows = List.filled(graph.edges.size, Flow {})
+  for round in 0..rounds {
+    rate = first_rate * (last_rate / first_rate).pow(F64(round) / F64(rounds - 1))
+    tolls = flows.map(flow => Toll {
+      along: rate * hindrance(flow.along, flow.against),
+      against: rate * hindrance(flow.against, flow.along),
+    })
+
     for edit flow in flows {
-      flow.net *= share_remembered
-      flow.total *= share_remembered
+      flow.along *= share_remembered
+      flow.against *= share_remembered
     }
 
-    add_trips(edit flows, links, tolls, edit rng)
-    add_trips(edit flows, mirror_links, tolls, edit rng)
-    top_toll *= toll_growth
+    roots = roots_of(round, graph.node_count, zones)
+    add_trips(edit flows, links, tolls, roots, edit rng)
+    add_trips(edit flows, mirror_links, tolls, roots, edit rng)
   }
 
   flows
 }
 
-// Sends people out from a random node, and from others until the whole graph is covered.
-fn add_trips(edit flows: [Flow], links: Links, tolls: [F64], edit rng: random.Rng) {
+// How much someone is in the way of an edge's oncoming traffic.
+//
+// The larger side counts a little too, so it leaves a lane to the smaller if it has another. And a
+// busy edge counts for more, since the way around one, such as a staircase, may be very long.
+fn hindrance(alongside: F64, oncoming: F64) -> F64 {
+  share = oncoming / (oncoming + alongside + 1.0)
+  share * share * oncoming.sqrt()
+}
+
+// Where a round's trips start and end. After the first, there's one in each zone, for the nodes
+// that the earlier ones don't reach.
+fn roots_of(round: Int, node_count: Int, zones: [List<Int>]) -> List<Int> {
+  proved require node_count > 0
+  proved require every zone in zones {
+    zone.size > 0 and every node in zone { 0 <= node < node_count }
+  }
+
+  claim every root in result { 0 <= root < node_count }
+
+  var roots: List<Int> = [pick(round, node_count)]
+  roots.append(zones.map(zone => zone[pick(round, zone.size)]))
+  roots
+}
+
+const golden_ratio = 1.618033988749895
+
+// Picks a number below `count`, far from those of recent rounds. Nearby nodes have nearby numbers,
+// so no part of a site waits so long for its turn that its traffic is forgotten.
+fn pick(round: Int, count: Int) -> Int {
+  turns = F64(round) * golden_ratio
+  ((turns - turns.floor()) * F64(count)).to_int_clamped(0, count - 1)
+}
+
+// Sends people out from each root in turn, to the nodes that are left.
+fn add_trips(edit flows: [Flow], links: Links, tolls: [Toll], roots: [Int], edit rng: random.Rng) {
   proved require flows.size == links.graph.edges.size, tolls.size == flows.size
+  proved require every root in roots { links.graph.has_node(root) }
   claim never panics
 
   graph = links.graph
-  var roots = List.filled_by(graph.node_count, node => node)
-  rng.shuffle(edit roots)
 
   // How many people get to each node, or pass through it.
   var arrivals = List.filled(graph.node_count, 0.0)
@@ -86,7 +137,10 @@ fn add_trips(edit flows: [Flow], links: Links, tolls: [F64], edit rng: random.Rn
     // it would never lean either way.
     people = arrivals[hop.to] + F64(rng.below(2))
     arrivals[hop.from] += people
-    flows[hop.edge].total += people
-    flows[hop.edge].net += if graph.edges[hop.edge].from == hop.from { people } else { -people }
+    if graph.edges[hop.edge].from == hop.from {
+      flows[hop.edge].along += people
+    } else {
+      flows[hop.edge].against += people
+    }
   }
 }

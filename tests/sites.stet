@@ -42,7 +42,9 @@ pub fn in_a_row(count: Int, piece: [Edge], joints: [Edge]) -> List<Edge> {
   var edges = List<Edge>()
   for first in 0..count * size by size {
     edges.extend(piece.map(edge => moved(edge, first, first)))
-    if first > 0 { edges.extend(joints.map(joint => moved(joint, first - size, first))) }
+    if first > 0 {
+      edges.extend(joints.map(joint => moved(joint, first - size, first)))
+    }
   }
 
   edges
