@@ -60,6 +60,11 @@ pub fn building(floors: Int, width: Int, length: Int, more: [Int] = []) -> List<
   in_a_row(floors, grid(width, length), (corners + more).map(node => Edge.free(node, node)))
 }
 
+// Square grids, with a fixed edge from each one's last corner to the next one's first.
+pub fn halls(count: Int, width: Int) -> List<Edge> {
+  in_a_row(count, grid(width, width), [Edge.fixed(width * width - 1, 0)])
+}
+
 // Any building that short trips are promised for, with more staircases at random places.
 pub fn random_building(more_staircases: Int, edit rng: random.Rng) -> List<Edge> {
   floors = mostly_small(5, 40, edit rng)

@@ -1,0 +1,38 @@
+import orient { Arc }
+import random
+import ./sites { graph_of, growth, halls, sampled_growth, shuffled, trips }
+
+test "ten halls of 5 by 5 are ten zones, all one-way, with short trips" {
+  graph = graph_of(halls(10, 5))
+  expect graph.edges.size == 409 and trips(graph).mean().to_fixed(2) == "27.78"
+  plan = graph.plan_site()
+  expect plan.zones == List.filled_by(10, hall => List.filled_by(25, node => 25 * hall + node))
+  expect not plan.directions.has(:two_way)
+  for index, edge in graph.edges {
+    if edge.is_fixed {
+      expect plan.directions[index] == :one_way(Arc { from: edge.from, to: edge.to })
+    }
+  }
+
+  expect growth(graph).mean <= 1.5
+}
+
+test "the mean trip grows by at most half in thirty halls of 10 by 10" {
+  var rng = random.new(1)
+  in_order = graph_of(halls(30, 10))
+  expect in_order.edges.size == 5_429 and trips(in_order).mean().to_fixed(2) == "184.21"
+  expect growth(each(in_order, shuffled(in_order, edit rng))).mean <= 1.5
+}
+
+test "the mean trip grows by at most half in a hundred halls of 20 by 20" {
+  set_time_limit(120s)
+  var rng = random.new(1)
+  in_order = graph_of(halls(100, 20))
+  expect in_order.edges.size == 76_099
+  expect sampled_growth(each(in_order, shuffled(in_order, edit rng))).mean <= 1.5
+}
+
+test "the mean trip grows by at most half in a hundred halls of 10 by 10, in many numberings" {
+  var rng = random.new(each(0..10))
+  expect sampled_growth(shuffled(graph_of(halls(100, 10)), edit rng)).mean <= 1.5
+}
