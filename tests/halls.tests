@@ -1,6 +1,8 @@
 import orient { Arc }
 import random
-import ./sites { graph_of, growth, halls, sampled_growth, shuffled, trips }
+import ./sites {
+  graph_of, growth, halls, irregular_halls, random_halls, sampled_growth, shuffled, trips,
+}
 
 test "ten halls of 5 by 5 are ten zones, all one-way, with short trips" {
   graph = graph_of(halls(10, 5))
@@ -35,4 +37,11 @@ test "the mean trip grows by at most half in a hundred halls of 20 by 20" {
 test "the mean trip grows by at most half in a hundred halls of 10 by 10, in many numberings" {
   var rng = random.new(each(0..10))
   expect sampled_growth(shuffled(graph_of(halls(100, 10)), edit rng)).mean <= 1.5
+}
+
+test "the mean trip grows by at most half in halls of any size, wherever their doors are" {
+  set_time_limit(120s)
+  var rng = random.new(each(0..10))
+  in_order = graph_of(each(random_halls(edit rng), irregular_halls(edit rng)))
+  expect sampled_growth(each(in_order, shuffled(in_order, edit rng))).mean <= 1.5
 }

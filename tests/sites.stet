@@ -73,6 +73,20 @@ pub fn random_building(more_staircases: Int, edit rng: random.Rng) -> List<Edge>
   building(floors, width, length, List.filled_by(more_staircases, _ => rng.below(width * length)))
 }
 
+// Any halls that short trips are promised for.
+pub fn random_halls(edit rng: random.Rng) -> List<Edge> {
+  halls(mostly_small(10, 100, edit rng), mostly_small(5, 20, edit rng))
+}
+
+// Halls that needn't be square, each with up to three fixed edges to the next, at random places.
+pub fn irregular_halls(edit rng: random.Rng) -> List<Edge> {
+  width = rng.between(2, 20)
+  length = mostly_small(5, 20, edit rng)
+  size = width * length
+  doors = List.filled_by(rng.between(1, 3), _ => Edge.fixed(rng.below(size), rng.below(size)))
+  in_a_row(mostly_small(10, 100, edit rng), grid(width, length), doors)
+}
+
 // Small sites are quicker to check, and leave a plan less room.
 fn mostly_small(low: Int, high: Int, edit rng: random.Rng) -> Int {
   min(rng.between(low, high), rng.between(low, high))
