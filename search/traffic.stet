@@ -12,6 +12,7 @@ import ../orient { Arc, Edge, Graph }
 import ./cheapest { Toll }
 import ./compact
 import ./links { Links }
+import ./within_zones
 import ./zoning
 
 // These were tuned on grids, towns, buildings, wheels and random graphs. Some of the plans that
@@ -28,6 +29,9 @@ const edge_rounds = 5_000_000
 
 // How many people have lately gone the way that an edge is written, and how many the other way.
 type Flow { along: F64 = 0.0, against: F64 = 0.0 }
+
+// The edges that people may use. A trip toward a node is a trip from it in the mirror image.
+type Network { links: Links, mirror: Links }
 
 pub fn propose(links: Links) -> List<Arc> {
   claim links.graph.is_orientation(result)
@@ -54,12 +58,13 @@ fn simulate(graph: Graph) -> List<Flow> {
   claim terminates
 
   if graph.edges.is_empty() { return [] }
-  links = Links.new(graph)
-  zones = zoning.list(zoning.search(links))
-
-  // A trip toward a node is a trip from it in the mirror image.
-  mirror = graph.with_edges(graph.edges.map(edge => Edge { ..edge, from: edge.to, to: edge.from }))
-  mirror_links = Links.new(mirror)
+  mirror = mirrored(graph)
+  whole = Network { links: Links.new(graph), mirror: Links.new(mirror) }
+  labels = zoning.search(whole.links)
+  zones = zoning.list(labels)
+  inner = graph.with_edges(within_zones.inner_edges(graph, labels))
+  inner_mirror = mirrored(inner)
+  local = Network { links: Links.new(inner), mirror: Links.new(inner_mirror) }
 
   rounds = (edge_rounds / graph.edges.size).clamp(fewest_rounds, most_rounds)
 
@@ -81,12 +86,24 @@ fn simulate(graph: Graph) -> List<Flow> {
       flow.against *= share_remembered
     }
 
-    roots = roots_of(round, graph.node_count, zones)
-    add_trips(edit flows, links, tolls, roots, edit rng)
-    add_trips(edit flows, mirror_links, tolls, roots, edit rng)
+    network = if is_local(round, rounds) { local } else { whole }
+    network.add_round_trips(edit flows, tolls, roots_of(round, graph.node_count, zones), edit rng)
   }
 
   flows
+}
+
+fn mirrored(graph: Graph) -> Graph {
+  graph.with_edges(graph.edges.map(edge => Edge { ..edge, from: edge.to, to: edge.from }))
+}
+
+const last_local_rounds = 16
+
+// Whether everyone stays in their own zone. People who pass through a zone can't come back, so by
+// themselves they'd point all its edges toward its exit. The last rounds give the local traffic
+// time to win its ways back.
+fn is_local(round: Int, rounds: Int) -> Bool {
+  round % 2 == 1 or round >= rounds - last_local_rounds
 }
 
 // How much someone is in the way of an edge's oncoming traffic.
@@ -120,6 +137,17 @@ const golden_ratio = 1.618033988749895
 fn pick(round: Int, count: Int) -> Int {
   turns = F64(round) * golden_ratio
   ((turns - turns.floor()) * F64(count)).to_int_clamped(0, count - 1)
+}
+
+fn Network.add_round_trips(
+  self,
+  edit flows: [Flow],
+  tolls: [Toll],
+  roots: [Int],
+  edit rng: random.Rng,
+) {
+  add_trips(edit flows, @links, tolls, roots, edit rng)
+  add_trips(edit flows, @mirror, tolls, roots, edit rng)
 }
 
 // Sends people out from each root in turn, to the nodes that are left.

@@ -53,14 +53,20 @@ pub fn search(graph: Graph, labels: [Int], anchors: [Int]) -> List<Direction> {
   directions
 }
 
-// An edge between zones becomes a loop, so that the other edges keep their positions.
 fn tie_zones(graph: Graph, labels: [Int], anchors: [Int]) -> Graph {
   proved require labels.size == graph.node_count, are_anchors(labels, anchors)
   claim is_tied(graph, labels, anchors, result)
 
-  inner = graph.edges.map(edge => {
+  graph.with_edges(
+    inner_edges(graph, labels) + anchors.map(anchor => Edge.free(anchors[0], anchor))
+  )
+}
+
+// An edge between zones becomes a loop, so that the other edges keep their positions.
+pub fn inner_edges(graph: Graph, labels: [Int]) -> List<Edge> {
+  proved require labels.size == graph.node_count
+
+  graph.edges.map(edge => {
     if labels[edge.from] == labels[edge.to] { edge } else { Edge.fixed(edge.from, edge.from) }
   })
-
-  graph.with_edges(inner + anchors.map(anchor => Edge.free(anchors[0], anchor)))
 }
