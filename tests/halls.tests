@@ -1,7 +1,8 @@
-import orient { Arc }
+import orient { Arc, Edge }
 import random
 import ./sites {
-  graph_of, growth, halls, irregular_halls, random_halls, sampled_growth, shuffled, trips,
+  carried_out, graph_of, growth, halls, in_a_row, irregular_halls, random_halls, ring,
+  sampled_growth, shuffled, trips,
 }
 
 test "ten halls of 5 by 5 are ten zones, all one-way, with short trips" {
@@ -44,4 +45,15 @@ test "the mean trip grows by at most half in halls of any size, wherever their d
   var rng = random.new(each(0..10))
   in_order = graph_of(each(random_halls(edit rng), irregular_halls(edit rng)))
   expect sampled_growth(each(in_order, shuffled(in_order, edit rng))).mean <= 1.5
+}
+
+test "in a row of rings, each goes the short way from its entrance to its exit" {
+  var rng = random.new(each(0..10))
+  count = rng.between(20, 40)
+  edges = ring(rng.between(40, 150))
+  door = Edge.fixed(rng.between(1, edges.size / 4), 0)
+  by_hand = graph_of(in_a_row(count, edges.map(edge => Edge.fixed(edge.from, edge.to)), [door]))
+  in_order = graph_of(in_a_row(count, edges, [door]))
+  graph = each(in_order, shuffled(in_order, edit rng))
+  expect trips(carried_out(graph, graph.plan_site())).mean() <= 1.25 * trips(by_hand).mean()
 }
