@@ -7,6 +7,8 @@
 //
 // The proposal may lose routes, so it's only advice.
 
+part turning
+
 import random
 import ../orient { Arc, Edge, Graph }
 import ./cheapest { Toll }
@@ -76,11 +78,7 @@ fn simulate(graph: Graph) -> List<Flow> {
   var flows = List.filled(graph.edges.size, Flow {})
   for round in 0..rounds {
     rate = first_rate * (last_rate / first_rate).pow(F64(round) / F64(rounds - 1))
-    tolls = flows.map(flow => Toll {
-      along: rate * hindrance(flow.along, flow.against),
-      against: rate * hindrance(flow.against, flow.along),
-    })
-
+    tolls = flows.map(flow => flow.toll(rate))
     for edit flow in flows {
       flow.along *= share_remembered
       flow.against *= share_remembered
@@ -90,6 +88,7 @@ fn simulate(graph: Graph) -> List<Flow> {
     network.add_round_trips(edit flows, tolls, roots_of(round, graph.node_count, zones), edit rng)
   }
 
+  if zones.size > 1 { whole.turn_zones(edit flows, labels, zones) }
   flows
 }
 
@@ -104,6 +103,10 @@ const last_local_rounds = 16
 // time to win its ways back.
 fn is_local(round: Int, rounds: Int) -> Bool {
   round % 2 == 1 or round >= rounds - last_local_rounds
+}
+
+fn Flow.toll(self, rate: F64) -> Toll {
+  Toll { along: rate * hindrance(@along, @against), against: rate * hindrance(@against, @along) }
 }
 
 // How much someone is in the way of an edge's oncoming traffic.

@@ -1,0 +1,50 @@
+// Turns whole zones around. That makes no difference to the mean trip within a zone, so its own
+// traffic settles either way by chance. But in a ring, say, one way leads straight from the
+// entrance to the exit, and the other sends everyone who passes through all the way round.
+part of traffic
+
+const trial_rounds = 3
+
+// A zone's lanes may line up with its neighbors', so a small gain isn't worth having.
+const least_gain = 1.2
+
+// Turns each zone that has no fixed edge, if its trips are clearly cheaper that way.
+fn Network.turn_zones(self, edit flows: [Flow], labels: [Int], zones: [List<Int>]) {
+  edges = @links.graph.edges
+  costs = @costs_by_zone(flows, labels, zones)
+  turned_costs = @costs_by_zone(flows.map(flow => flow.turned()), labels, zones)
+  var should_turn =
+    List.filled_by(labels.size, label => turned_costs[label] * least_gain < costs[label])
+  for edge in edges {
+    if edge.is_fixed and edge.from != edge.to and labels[edge.from] == labels[edge.to] {
+      should_turn[labels[edge.from]] = false
+    }
+  }
+
+  for index, edge in edges {
+    if not edge.is_fixed and should_turn[labels[edge.from]] { flows[index] = flows[index].turned() }
+  }
+}
+
+// What some trips across the site would cost in each zone, by its label. They're the same trips on
+// every call.
+fn Network.costs_by_zone(self, flows: [Flow], labels: [Int], zones: [List<Int>]) -> List<F64> {
+  tolls = flows.map(flow => flow.toll(last_rate))
+  var costs = List.filled(labels.size, 0.0), rng = random.new(0)
+  for round in 0..trial_rounds {
+    roots = roots_of(round, labels.size, zones)
+    var trips = List.filled(flows.size, Flow {})
+    @add_round_trips(edit trips, tolls, roots, edit rng)
+    for index, edge in @links.graph.edges {
+      // Where the trips start, the cost would only show which way suits that one node.
+      if edge.is_fixed or labels[edge.from] == labels[roots[0]] { continue }
+      Flow { along, against } = trips[index]
+      toll = tolls[index]
+      costs[labels[edge.from]] += along * (1.0 + toll.along) + against * (1.0 + toll.against)
+    }
+  }
+
+  costs
+}
+
+fn Flow.turned(self) -> Flow { Flow { along: @against, against: @along } }
