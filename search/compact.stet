@@ -30,8 +30,10 @@ pub fn renumber(links: Links) -> Compact {
   }
 
   numbers = numbering.numbers
-  var origins = List.filled_by(graph.edges.size, index => index)
-  origins.sort_by_int(origin => numbers[graph.edges[origin].from])
+  var by_start =
+    List.filled_by(graph.edges.size, index => (numbers[graph.edges[index].from], index))
+  by_start.sort()
+  origins = by_start.map(((_, index)) => index)
   edges = origins.map(origin => {
     edge = graph.edges[origin]
     Edge { ..edge, from: numbers[edge.from], to: numbers[edge.to] }

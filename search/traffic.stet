@@ -34,6 +34,8 @@ type Flow { along: F64 = 0.0, against: F64 = 0.0 }
 
 // The edges that people may use. A trip toward a node is a trip from it in the mirror image.
 type Network { links: Links, mirror: Links }
+  claim @mirror.graph.node_count == @links.graph.node_count
+  claim @mirror.graph.edges.size == @links.graph.edges.size
 
 pub fn propose(links: Links) -> List<Arc> {
   claim links.graph.is_orientation(result)
@@ -121,16 +123,18 @@ fn hindrance(alongside: F64, oncoming: F64) -> F64 {
 // Where a round's trips start and end. After the first, there's one in each zone, for the nodes
 // that the earlier ones don't reach.
 fn roots_of(round: Int, node_count: Int, zones: [List<Int>]) -> List<Int> {
-  proved require node_count > 0
-  proved require every zone in zones {
-    zone.size > 0 and every node in zone { 0 <= node < node_count }
-  }
-
+  proved require can_pick_from(node_count, zones)
   claim every root in result { 0 <= root < node_count }
 
   var roots: List<Int> = [pick(round, node_count)]
   roots.append(zones.map(zone => zone[pick(round, zone.size)]))
   roots
+}
+
+spec fn can_pick_from(node_count: Int, zones: [List<Int>]) -> Bool {
+  node_count > 0 and every zone in zones {
+    zone.size > 0 and every node in zone { 0 <= node < node_count }
+  }
 }
 
 const golden_ratio = 1.618033988749895
@@ -149,6 +153,9 @@ fn Network.add_round_trips(
   roots: [Int],
   edit rng: random.Rng,
 ) {
+  proved require flows.size == @links.graph.edges.size, tolls.size == flows.size
+  proved require every root in roots { @links.graph.has_node(root) }
+
   add_trips(edit flows, @links, tolls, roots, edit rng)
   add_trips(edit flows, @mirror, tolls, roots, edit rng)
 }

@@ -10,6 +10,10 @@ const least_gain = 1.2
 
 // Turns each zone that has no fixed edge, if its trips are clearly cheaper that way.
 fn Network.turn_zones(self, edit flows: [Flow], labels: [Int], zones: [List<Int>]) {
+  proved require flows.size == @links.graph.edges.size
+  proved require @links.graph.is_zoned_by(labels), can_pick_from(labels.size, zones)
+  claim never panics
+
   edges = @links.graph.edges
   costs = @costs_by_zone(flows, labels, zones)
   turned_costs = @costs_by_zone(flows.map(flow => flow.turned()), labels, zones)
@@ -29,6 +33,11 @@ fn Network.turn_zones(self, edit flows: [Flow], labels: [Int], zones: [List<Int>
 // What some trips across the site would cost in each zone, by its label. They're the same trips on
 // every call.
 fn Network.costs_by_zone(self, flows: [Flow], labels: [Int], zones: [List<Int>]) -> List<F64> {
+  proved require flows.size == @links.graph.edges.size
+  proved require @links.graph.is_zoned_by(labels), can_pick_from(labels.size, zones)
+  claim result.size == labels.size
+  claim never panics
+
   tolls = flows.map(flow => flow.toll(last_rate))
   var costs = List.filled(labels.size, 0.0), rng = random.new(0)
   for round in 0..trial_rounds {
