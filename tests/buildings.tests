@@ -51,3 +51,10 @@ test "so it does with square floors, or with very long ones" {
   in_order = graph_of(building(rng.between(5, 10), width, length))
   expect sampled_growth(each(in_order, shuffled(in_order, edit rng))).mean <= 2.0
 }
+
+// A fixed pattern of starts can keep landing on the same floors, at just a few lengths.
+test "so it does at every length of a narrow floor" {
+  set_time_limit(120s)
+  length = each(50..=200)
+  expect sampled_growth(graph_of(building(6, 2, length))).mean <= 2.0
+}
