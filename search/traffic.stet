@@ -87,7 +87,8 @@ fn simulate(graph: Graph) -> List<Flow> {
     }
 
     network = if is_local(round, rounds) { local } else { whole }
-    network.add_round_trips(edit flows, tolls, roots_of(round, graph.node_count, zones), edit rng)
+    roots = pick_roots(graph.node_count, zones, edit rng)
+    network.add_round_trips(edit flows, tolls, roots, edit rng)
   }
 
   if zones.size > 1 { whole.turn_zones(edit flows, labels, zones) }
@@ -121,13 +122,13 @@ fn hindrance(alongside: F64, oncoming: F64) -> F64 {
 }
 
 // Where a round's trips start and end. After the first, there's one in each zone, for the nodes
-// that the earlier ones don't reach.
-fn roots_of(round: Int, node_count: Int, zones: [List<Int>]) -> List<Int> {
+// that the earlier ones don't reach. They're random, since a pattern can keep missing a floor.
+fn pick_roots(node_count: Int, zones: [List<Int>], edit rng: random.Rng) -> List<Int> {
   proved require can_pick_from(node_count, zones)
   claim every root in result { 0 <= root < node_count }
 
-  var roots: List<Int> = [pick(round, node_count)]
-  roots.append(zones.map(zone => zone[pick(round, zone.size)]))
+  var roots: List<Int> = [rng.below(node_count)]
+  for zone in zones { roots.push(zone[rng.below(zone.size)]) }
   roots
 }
 
@@ -135,15 +136,6 @@ spec fn can_pick_from(node_count: Int, zones: [List<Int>]) -> Bool {
   node_count > 0 and every zone in zones {
     zone.size > 0 and every node in zone { 0 <= node < node_count }
   }
-}
-
-const golden_ratio = 1.618033988749895
-
-// Picks a number below `count`, far from those of recent rounds. Nearby nodes have nearby numbers,
-// so no part of a site waits so long for its turn that its traffic is forgotten.
-fn pick(round: Int, count: Int) -> Int {
-  turns = F64(round) * golden_ratio
-  ((turns - turns.floor()) * F64(count)).to_int_clamped(0, count - 1)
 }
 
 fn Network.add_round_trips(

@@ -40,8 +40,8 @@ fn Network.costs_by_zone(self, flows: [Flow], labels: [Int], zones: [List<Int>])
 
   tolls = flows.map(flow => flow.toll(last_rate))
   var costs = List.filled(labels.size, 0.0), rng = random.new(0)
-  for round in 0..trial_rounds {
-    roots = roots_of(round, labels.size, zones)
+  for _ in 0..trial_rounds {
+    roots = pick_roots(labels.size, zones, edit rng)
     var trips = List.filled(flows.size, Flow {})
     @add_round_trips(edit trips, tolls, roots, edit rng)
     for index, edge in @links.graph.edges {
