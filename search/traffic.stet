@@ -17,8 +17,8 @@ import ./links { Links }
 import ./within_zones
 import ./zoning
 
-// These were tuned on grids, towns, buildings, wheels and random graphs. Some of the plans that
-// they prevent are rare, so run slow/trips.stet after changing one.
+// These were tuned on grids, towns, buildings, wheels and random graphs. A poor choice may only
+// spoil one plan in thousands, so run the programs in slow/ after changing any constant here.
 const first_top_toll = 3.0
 const last_rate = 50.0
 const share_remembered = 0.7
