@@ -1,7 +1,7 @@
 # Notes
 
 ## Open questions
-- What should become of a chore that nobody who's here can take? That's a fixed edge into someone who's away, or an edge with both ends away, which includes a loop. The ticket doesn't say, and any answer would break rule 1 or rule 11. So the call is refused, and names the first such edge. In particular, a fixed chore isn't handed to the other party, though the ticket says that a shared chore is.
+None.
 
 ## Rules that must always hold
 1. A fixed edge never changes. Every free edge gets exactly one direction, unless a site plan leaves it two-way (rule 9).
@@ -16,6 +16,9 @@
 10. Every graph gets a site plan, with its true zones.
 11. Nobody who's away is given a chore.
 12. Covering for those who are away is refused only for a number that isn't a node, or for a chore that nobody who's here can take, and the refusal names it.
+13. A site plan keeps trips within README.md's bounds for grids, towns, buildings and halls, however they're numbered.
+14. Unused or shuffled node numbers don't make a plan slow. A grid, town, ring or path of 100,000 edges takes under 10 seconds, in a development build too. A 10 by 10 grid takes under 1 second among a million nodes, and under 10 among ten million.
+15. The same graph always gets the same answer.
 
 ## Other rules
 - An edge may join a node to itself, and adds one to that node's load. Several edges may join the same two nodes, and two such edges aren't a bridge.
@@ -28,8 +31,9 @@
 - An overload names a busiest node and all the nodes that it could pass load to.
 - If the edges are as even as they can be in the directions that they're written in, none is turned. While some nodes are away, that holds if the edges also give them nothing.
 - The order of an away list, and any repeats, make no difference to the spread. An empty list gives exactly the ordinary one.
+- A fixed chore is never handed to the other party. It's refused if its own is away, and so is a loop at someone who's away.
 - The first number in an away list that isn't a node is named ahead of any chore that nobody can take.
 - A site plan needn't keep free edges as they're written, even if that would lose no route, and a small change to the graph may turn edges anywhere in it.
-- The same graph always gets the same answer. Where several are equally good, another version of the package may pick another.
+- Where several answers are equally good, another version of the package may pick another.
 - A message names at most eight nodes. The failure's fields have them all.
 - A negative node count or limit is the caller's mistake, and panics. So is a node count above 2^56. No limit is too large.

@@ -154,23 +154,48 @@ The tests also compare the reachability and load calls with a trial of all possi
 ## A site plan's trips
 A *trip* is the fewest edges from one node to another. **A plan's trips are short, but aren't the shortest possible.** The package simulates traffic until it has sorted itself into one-way lanes, and follows those wherever that loses no route.
 
-| Grid, numbered row by row | Mean trip today | In the plan | Longest today | In the plan |
+| Site, numbered in order | Mean trip today | In the plan | Longest today | In the plan |
 |-|-|-|-|-|
-| 10 by 10 | 6.7 | 7.9 | 18 | 20 |
-| 20 by 20 | 13.3 | 14.7 | 38 | 40 |
-| 30 by 30 | 20.0 | 21.5 | 58 | 58 |
+| Grid of 10 by 10 | 6.7 | 7.8 | 18 | 18 |
+| Grid of 20 by 20 | 13.3 | 14.5 | 38 | 38 |
+| Grid of 30 by 30 | 20.0 | 21.2 | 58 | 58 |
+| 5 floors of 2 by 50 | 31.8 | 49.3 | 54 | 106 |
+| 12 floors of 2 by 200 | 131.8 | 199.0 | 211 | 602 |
+| 40 floors of 2 by 200 | 145.0 | 216.0 | 239 | 609 |
+| 10 floors of 5 by 100 | 69.5 | 101.2 | 112 | 216 |
+| 10 halls of 5 by 5 | 27.8 | 29.7 | 89 | 89 |
+| 30 halls of 10 by 10 | 184.2 | 186.1 | 569 | 569 |
+| 100 halls of 20 by 20 | 1,287.3 | 1,289.4 | 3,899 | 3,899 |
 
 `keep_reachable` ignores trips, and on that 20 by 20 grid gives a mean of 73.7 and a longest of 399.
 
-The tests allow 1.5 times today's for a grid's mean and longest trips, and for a town's mean. A *town* is a grid with a random tenth of its edges removed, a tenth of the rest fixed, and 20 to 30 dead ends added. These are the worst that slow/trips.stet finds, in 300 of each size, numbered, ordered and written at random:
+- A *building's* floors are grids, with a staircase of free edges at each of two opposite corners.
+- *Halls* are square grids in a row, with a fixed edge from each one's last corner to the next one's first.
+- A *town* is a grid with a random tenth of its edges removed, a tenth of the rest fixed, and 20 to 30 dead ends added.
 
-| Site | Mean trip, times today's | Longest trip, times today's |
+The tests hold these shapes to a bound, in order and *shuffled*, which is numbered, ordered and written at random. Each figure is how many times longer the mean trip is than today's, and the worst is from the programs in slow/.
+
+| Site | Bound | Worst found | Plans tried |
+|-|-|-|-|
+| Grids from 10 by 10 to 30 by 30 | 1.5 | 1.21 | 6,300 |
+| Towns from 20 by 20 to 30 by 30 | 1.5 | 1.15 | 3,300 |
+| Buildings of 5 to 40 floors, 2 to 5 wide and 50 to 200 long | 2 | 1.65 | 12,100 |
+| 10 to 100 halls, from 5 by 5 to 20 by 20 | 1.5 | 1.10 | 11,100 |
+
+A grid's longest trip is held to 1.5 times too. In 60,000 more shuffles of the 10 by 10 grid, the mean grew at most 1.24 times, and the longest 1.28.
+
+**There's no bound for every graph.** These are the worst that slow/detours.stet finds among those shapes' relatives:
+
+| Site | Worst found | Plans tried |
 |-|-|-|
-| Grids from 10 by 10 to 19 by 19 | 1.23 | 1.23 |
-| Grids from 20 by 20 to 30 by 30 | 1.12 | 1.08 |
-| Towns from 20 by 20 to 30 by 30 | 1.19 | 1.21 |
+| Buildings with a third staircase, anywhere | 1.45 | 400 |
+| 5 to 40 square floors, from 5 by 5 to 30 by 30 | 1.52 | 400 |
+| 5 to 10 floors, 2 wide and 200 to 2,000 long | 1.48 | 200 |
+| 5 to 40 floors that are a single corridor, 50 to 200 long | 3.32 | 400 |
+| Oblong halls, with up to three doors anywhere | 1.18 | 600 |
+| Halls that are rings of 20 to 150 nodes | 2.11 | 400 |
 
-In 60,000 numberings of the 10 by 10 grid, the worst were 1.27 and 1.33. Other sites may have to grow more: a single ring's trips about double, whatever the plan.
+Some growth can't be helped: a single ring's trips about double, whatever the plan. On a site unlike these, measure the trips before you rely on them.
 
 ## Speed
 `keep_reachable` takes time in proportion to the graph's size. The load calls run rounds of path reversal, and each round takes about that long. Nothing recurses, and only memory limits a graph's size.
@@ -184,15 +209,18 @@ These are the slowest of the twelve shapes in test/large.stet, on one core:
 
 That test fails if either call goes over its limit on any shape, at about a million edges. It times `spread_load` again with each shape's free edges written toward a random node. A limit is three or more times the usual time, and is scaled to the machine by timing a sort.
 
-`spread_load_while_away` makes one pass over the list and one over a copy of the edges, and then runs the same search. That test also times it on each shape with 1% and with half of the nodes away. The slowest took 0.8 s at a million edges, and 13 s at 10 million. A graph that's nearly even as it's written loses that head start when load has to move: a grid of a million edges that's written row by row takes 0.02 s with everyone here, and 0.8 s with 1% away.
+`spread_load_while_away` makes one pass over the list and one over a copy of the edges, and then runs the same search. That test also times it on each shape with 1% and with half of the nodes away. The slowest took 0.8 s at a million edges, and 13 s at 10 million. A graph that's nearly even as it's written loses that head start when load has to move: a grid of a million edges that's written row by row takes 0.02 s with everyone here, and 0.8 s with 1% away. **So a spread with some away can be as slow as the slowest ordinary one.** On the shuffled 707 by 707 grid in REVIEWS.md it took 18 s, against 0.1 s with everyone here.
 
 On other shapes the load calls can grow faster than the graph, since the number of rounds can grow with the square root of the edges. The slowest that we know is a square grid with an extra fixed edge into each node of its two diagonals. At a million edges it takes about 4 s, or 25 s if its nodes and edges are numbered at random. So give nearby nodes nearby numbers where you can.
 
-`plan_site` makes 128 searches for cheapest routes, whatever the graph, so its time grows a little faster than the graph. test/large_sites.stet fails if a site of 100,000 edges takes over 10 s, even in a development build. It used 30 MB at that size, and 270 MB at a million edges.
+`plan_site` makes about 100 searches for cheapest routes on a large site, and up to about 270 on a small one. Its time grows a little faster than the edges. It runs them on a renumbered copy, so your numbering makes little difference. test/large_sites.stet fails if a site of 100,000 edges takes over 10 s, even in a development build, where the slowest took 2.3 s. That test used 56 MB, or 530 MB at a million edges. These are its times as `stet build` makes it:
 
-| Site | 100,000 edges | Numbered at random | 1 million edges | Numbered at random |
+| Site | 100,000 edges | Shuffled | 1 million edges | Shuffled |
 |-|-|-|-|-|
-| Grid | 1.1 s | 1.1 s | 15 s | 28 s |
-| Town | 1.4 s | 1.4 s | 23 s | 32 s |
-| Ring | 0.2 s | 1.5 s | 3 s | 39 s |
-| Path | 0.2 s | 1.6 s | 3 s | 43 s |
+| Grid | 1.1 s | 1.2 s | 13 s | 14 s |
+| Town | 1.3 s | 1.3 s | 17 s | 17 s |
+| Ring | 0.2 s | 0.4 s | 4 s | 7 s |
+| Path | 0.2 s | 0.3 s | 3 s | 6 s |
+| Ring with a hub | 1.2 s | 1.4 s | 26 s | 28 s |
+
+Those searches skip unused node numbers, though each is still a zone and takes memory. A 10 by 10 grid took 0.2 s among a million nodes, and 1.4 s and 2.3 GB among ten million. test/numbering.stet allows 1 s and 10 s. It also fails if shuffling makes one of its sites over three times as slow.
