@@ -52,6 +52,11 @@ test "someone who's away may have no edges, and someone who's here may have a lo
   expect ends_of(spread) == [(1, 0), (1, 1)] and spread.loads == [1, 1, 0]
 }
 
+test "a fixed chore isn't handed over, and is named ahead of a later loop" {
+  graph = graph_of(3, [Edge.free(0, 1), Edge.fixed(1, 2), Edge.free(2, 2)])
+  expect graph.spread_load_while_away([2]) fails :nobody_can_take(1)
+}
+
 test "the first number that isn't a node is named" {
   graph = graph_of(3, [Edge.free(0, 1)])
   expect graph.spread_load_while_away([1, 3, -1]) fails :no_such_node(3)
