@@ -14,6 +14,10 @@ test "the first edge that leaves the graph is named" {
   expect Graph.new(2, edges) fails NoSuchNode(problem) and problem == NoSuchNode { edge: 1, node }
 }
 
+test "an edge with both ends outside the graph is named with the end that's written first" {
+  expect Graph.new(2, [Edge.free(0, 1), Edge.free(5, -3)]) fails NoSuchNode { edge: 1, node: 5 }
+}
+
 test "a negative node count or limit is the caller's mistake, and panics" {
   sim.allow_panics(2)
   negative = each(-1, Int.min_value())

@@ -1,6 +1,7 @@
 import orient { Edge, Graph, Overload }
 import random
 import ./model { graph_of }
+import ./sites { ring }
 
 fn overload_of(graph: Graph, limit: Size) -> Overload? {
   _ = graph.spread_load_within(limit) catch overload { return overload }
@@ -43,6 +44,19 @@ test "a limit of 0 is met only where there are no edges" {
   expect graph_of(each(0, 2), []).spread_load_within(0).arcs.is_empty()
   expect overload_of(graph_of(2, [Edge.free(0, 1)]), 0)
     == Overload { nodes: [0, 1], forced: 1, limit: 0 }
+}
+
+test "a refusal for one node and one edge is worded in the singular" {
+  expect graph_of(1, [Edge.free(0, 0)]).spread_load_within(0) fails Overload(overload)
+    and "{overload}" == "node 0 must take 1 edge, but a limit of 0 each allows 0"
+}
+
+test "a refusal's message names eight nodes, and its fields have them all" {
+  graph = graph_of(10, ring(10))
+  overload = overload_of(graph, 0) else panic("a limit of 0 wasn't refused")
+  expect overload == Overload { nodes: [0, 1, 2, 3, 4, 5, 6, 7, 8, 9], forced: 10, limit: 0 }
+  expect "{overload}"
+    == "nodes 0, 1, 2, 3, 4, 5, 6, 7 and 2 more must take 10 edges, but a limit of 0 each allows 0"
 }
 
 expect "{Overload { nodes: [1, 2], forced: 3, limit: 1 }}"

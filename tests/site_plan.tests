@@ -1,6 +1,7 @@
 import orient { Arc, Edge, Graph, SitePlan }
 import random
 import ./model { graph_of }
+import ./sites { carried_out, grid, in_a_row, ring, spaced_out }
 
 // Reads edges such as "0-1, 1>2", of which the first is free and the second is fixed.
 fn site(node_count: Size, edges: Str) -> Graph {
@@ -54,6 +55,40 @@ test "an edge that's the only way back points back" {
 test "with no edges, each node is a zone" {
   expect graph_of(0, []).plan_site() == SitePlan { directions: [], zones: [] }
   expect graph_of(2, []).plan_site() == SitePlan { directions: [], zones: [[0], [1]] }
+}
+
+test "each unused node is a zone, in its place among the others" {
+  plan = site(10, "7>2, 9-2, 7-9, 9-4").plan_site()
+  expect shown(plan) == "7>2, 2>9, 9>7, two-way"
+  expect plan.zones == [[0], [1], [2, 4, 7, 9], [3], [5], [6], [8]]
+}
+
+test "unused nodes between a grid's own don't change its directions" {
+  plain = graph_of(100, grid(10, 10))
+  sparse = spaced_out(plain, 7)
+  plan = sparse.plan_site()
+  expect sparse.node_count == 700 and plan.zones.size == 601
+  expect carried_out(sparse, plan).edges
+    == spaced_out(carried_out(plain, plain.plan_site()), 7).edges
+}
+
+test "a ring goes the way of its fixed edge, though that's the long way from entrance to exit" {
+  var piece = ring(20)
+  piece[0] = Edge.fixed(1, 0)
+  door = Edge.fixed(1, 0)
+  graph = graph_of(200, in_a_row(10, piece, [door]))
+  plan = graph.plan_site()
+  backward = ring(20).map(edge => Edge.fixed(edge.to, edge.from))
+  expect carried_out(graph, plan).edges == in_a_row(10, backward, [door])
+  expect plan.zones.size == 10 and not plan.directions.has(:two_way)
+}
+
+test "a site whose plan has been carried out gets the same plan again" {
+  graph = graph_of(101, grid(10, 10) + [Edge.free(0, 100)])
+  plan = graph.plan_site()
+  expect plan.directions.map(direction => direction is :two_way)
+    == List.filled_by(181, i => i == 180)
+  expect carried_out(graph, plan).plan_site() == plan
 }
 
 fn check_against_the_model(graph: Graph) {
