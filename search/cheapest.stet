@@ -9,6 +9,10 @@ pub data Hop { edge: Int, from: Int, to: Int, cost: F64 }
 // The extra cost of going the way that an edge is written, and of going the other way.
 pub data Toll { along: F64 = 0.0, against: F64 = 0.0 }
 
+// Each edge costs 1, plus its toll. Adding in another order would round differently, which could
+// settle a tie between two routes the other way, and so change a plan.
+pub fn cost_after_edge(cost_so_far: F64, toll: F64) -> F64 { cost_so_far + 1.0 + toll }
+
 type Frontier {
   links: read Links,
   tolls: [Toll],
@@ -19,7 +23,7 @@ type Frontier {
 }
 
 // Searches from each root in turn, among the nodes that no earlier root has reached. A hop comes
-// after the one that leads to its start. Each edge costs 1, plus its toll.
+// after the one that leads to its start.
 pub fn search(links: Links, tolls: [Toll], roots: [Int]) -> List<Hop> {
   proved require tolls.size == links.graph.edges.size
   proved require every root in roots { links.graph.has_node(root) }
@@ -63,7 +67,7 @@ fn Frontier.reach(edit self, node: Int, cost_so_far: F64) {
     if @is_reached[link.neighbor] { continue }
     is_as_written = @links.graph.edges[link.edge].from == node
     toll = if is_as_written { @tolls[link.edge].along } else { @tolls[link.edge].against }
-    cost = cost_so_far + 1.0 + toll
+    cost = cost_after_edge(cost_so_far, toll)
     if cost < @costs[link.neighbor] {
       @costs[link.neighbor] = cost
       @hops.push(Hop { edge: link.edge, from: node, to: link.neighbor, cost }, is_cheaper)

@@ -7,7 +7,7 @@
 //
 // The proposal may lose routes, so it's only advice.
 
-part turning
+part tuning, turning
 
 import random
 import ../orient { Arc, Edge, Graph }
@@ -16,18 +16,6 @@ import ./compact
 import ./links { Links }
 import ./within_zones
 import ./zoning
-
-// These were tuned on grids, towns, buildings, wheels and random graphs. A poor choice may only
-// spoil one plan in thousands, so run the programs in slow/ after changing any constant here.
-const first_top_toll = 3.0
-const last_rate = 50.0
-const share_remembered = 0.7
-
-// If the rate rises too fast, one end of a lane can settle against the other. That's likeliest on a
-// small site, which can also afford more rounds.
-const fewest_rounds = 48
-const most_rounds = 128
-const edge_rounds = 5_000_000
 
 // How many people have lately gone the way that an edge is written, and how many the other way.
 type Flow { along: F64 = 0.0, against: F64 = 0.0 }
@@ -70,23 +58,17 @@ fn simulate(graph: Graph) -> List<Flow> {
   inner_mirror = mirrored(inner)
   local = Network { links: Links.new(inner), mirror: Links.new(inner_mirror) }
 
-  rounds = (edge_rounds / graph.edges.size).clamp(fewest_rounds, most_rounds)
-
-  // A larger site has busier edges, whose tolls have to start just as low.
-  first_rate = first_top_toll / F64(graph.node_count).sqrt()
-
   // The seed is fixed, so that the same graph always gets the same plan.
   var rng = random.new(0)
   var flows = List.filled(graph.edges.size, Flow {})
-  for round in 0..rounds {
-    rate = first_rate * (last_rate / first_rate).pow(F64(round) / F64(rounds - 1))
-    tolls = flows.map(flow => flow.toll(rate))
+  for round in schedule(graph) {
+    tolls = flows.map(flow => flow.toll(round.rate))
     for edit flow in flows {
       flow.along *= share_remembered
       flow.against *= share_remembered
     }
 
-    network = if is_local(round, rounds) { local } else { whole }
+    network = if round.is_local { local } else { whole }
     roots = pick_roots(graph.node_count, zones, edit rng)
     network.add_round_trips(edit flows, tolls, roots, edit rng)
   }
@@ -99,26 +81,8 @@ fn mirrored(graph: Graph) -> Graph {
   graph.with_edges(graph.edges.map(edge => Edge { ..edge, from: edge.to, to: edge.from }))
 }
 
-const last_local_rounds = 16
-
-// Whether everyone stays in their own zone. People who pass through a zone can't come back, so by
-// themselves they'd point all its edges toward its exit. The last rounds give the local traffic
-// time to win its ways back.
-fn is_local(round: Int, rounds: Int) -> Bool {
-  round % 2 == 1 or round >= rounds - last_local_rounds
-}
-
 fn Flow.toll(self, rate: F64) -> Toll {
   Toll { along: rate * hindrance(@along, @against), against: rate * hindrance(@against, @along) }
-}
-
-// How much someone is in the way of an edge's oncoming traffic.
-//
-// The larger side counts a little too, so it leaves a lane to the smaller if it has another. And a
-// busy edge counts for more, since the way around one, such as a staircase, may be very long.
-fn hindrance(alongside: F64, oncoming: F64) -> F64 {
-  share = oncoming / (oncoming + alongside + 1.0)
-  share * share * oncoming.sqrt()
 }
 
 // Where a round's trips start and end. After the first, there's one in each zone, for the nodes

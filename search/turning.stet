@@ -3,11 +3,6 @@
 // entrance to the exit, and the other sends everyone who passes through all the way round.
 part of traffic
 
-const trial_rounds = 3
-
-// A zone's lanes may line up with its neighbors', so a small gain isn't worth having.
-const least_gain = 1.2
-
 // Turns each zone that has no fixed edge, if its trips are clearly cheaper that way.
 fn Network.turn_zones(self, edit flows: [Flow], labels: [Int], zones: [List<Int>]) {
   proved require flows.size == @links.graph.edges.size
@@ -47,13 +42,17 @@ fn Network.costs_by_zone(self, flows: [Flow], labels: [Int], zones: [List<Int>])
     for index, edge in @links.graph.edges {
       // Where the trips start, the cost would only show which way suits that one node.
       if edge.is_fixed or labels[edge.from] == labels[roots[0]] { continue }
-      Flow { along, against } = trips[index]
-      toll = tolls[index]
-      costs[labels[edge.from]] += along * (1.0 + toll.along) + against * (1.0 + toll.against)
+      costs[labels[edge.from]] += trips[index].cost(tolls[index])
     }
   }
 
   costs
+}
+
+// What all those people pay to cross the edge.
+fn Flow.cost(self, toll: Toll) -> F64 {
+  @along * cheapest.cost_after_edge(0.0, toll.along)
+    + @against * cheapest.cost_after_edge(0.0, toll.against)
 }
 
 fn Flow.turned(self) -> Flow { Flow { along: @against, against: @along } }
