@@ -1,13 +1,19 @@
 // Proposes directions that keep trips short, by letting traffic sort itself into lanes.
 //
-// In each round, people travel from one place and back to it, by the cheapest routes. Going against
-// an edge's recent traffic costs a toll, whose rate grows from round to round. At first it only
-// settles ties, so long lanes form side by side in opposite directions. By the end it's worth a
-// long detour, so the traffic on nearly every edge goes one way.
+// 1. The site is renumbered (compact.stet), so that unused or scattered numbers don't slow it down.
+// 2. In each round, people travel from a few places and back to them, by the cheapest routes
+//    (network.stet). Going against an edge's recent traffic costs a toll, whose rate grows from
+//    round to round (tuning.stet). At first it only settles ties, so long lanes form side by side
+//    in opposite directions. By the end it's worth a long detour, so the traffic on nearly every
+//    edge goes one way.
+// 3. Some of those rounds are *local*: everyone stays in their own zone. People who pass through a
+//    zone can't come back, so by themselves they'd point all its edges toward its exit.
+// 4. A whole zone is then turned around, if that suits those who pass through it (turning.stet).
 //
-// The proposal may lose routes, so it's only advice.
+// Each free edge is proposed the way that most of its traffic goes. That may lose routes, so it's
+// only advice.
 
-part tuning, turning
+part network, tuning, turning
 
 import random
 import ../orient { Arc, Edge, Graph }
@@ -20,10 +26,9 @@ import ./zoning
 // How many people have lately gone the way that an edge is written, and how many the other way.
 type Flow { along: F64 = 0.0, against: F64 = 0.0 }
 
-// The edges that people may use. A trip toward a node is a trip from it in the mirror image.
-type Network { links: Links, mirror: Links }
-  claim @mirror.graph.node_count == @links.graph.node_count
-  claim @mirror.graph.edges.size == @links.graph.edges.size
+fn Flow.toll(self, rate: F64) -> Toll {
+  Toll { along: rate * hindrance(@along, @against), against: rate * hindrance(@against, @along) }
+}
 
 pub fn propose(links: Links) -> List<Arc> {
   claim links.graph.is_orientation(result)
@@ -43,20 +48,31 @@ pub fn propose(links: Links) -> List<Arc> {
   arcs
 }
 
-// Returns each edge's traffic after the last round.
+// Returns each edge's traffic, once it has settled.
 fn simulate(graph: Graph) -> List<Flow> {
   claim result.size == graph.edges.size
   claim never panics
   claim terminates
 
   if graph.edges.is_empty() { return [] }
-  mirror = mirrored(graph)
-  whole = Network { links: Links.new(graph), mirror: Links.new(mirror) }
+  whole = Network.new(graph, mirrored(graph))
   labels = zoning.search(whole.links)
   zones = zoning.list(labels)
+  var flows = form_lanes(whole, labels, zones)
+  whole.turn_zones(edit flows, labels, zones)
+  flows
+}
+
+// Runs the rounds, and returns each edge's traffic after the last.
+fn form_lanes(whole: Network, labels: [Int], zones: [List<Int>]) -> List<Flow> {
+  proved require not whole.links.graph.edges.is_empty()
+  proved require whole.links.graph.is_zoned_by(labels), can_pick_from(labels.size, zones)
+  claim result.size == whole.links.graph.edges.size
+  claim never panics
+
+  graph = whole.links.graph
   inner = graph.with_edges(within_zones.inner_edges(graph, labels))
-  inner_mirror = mirrored(inner)
-  local = Network { links: Links.new(inner), mirror: Links.new(inner_mirror) }
+  local = Network.new(inner, mirrored(inner))
 
   // The seed is fixed, so that the same graph always gets the same plan.
   var rng = random.new(0)
@@ -73,68 +89,5 @@ fn simulate(graph: Graph) -> List<Flow> {
     network.add_round_trips(edit flows, tolls, roots, edit rng)
   }
 
-  if zones.size > 1 { whole.turn_zones(edit flows, labels, zones) }
   flows
-}
-
-fn mirrored(graph: Graph) -> Graph {
-  graph.with_edges(graph.edges.map(edge => Edge { ..edge, from: edge.to, to: edge.from }))
-}
-
-fn Flow.toll(self, rate: F64) -> Toll {
-  Toll { along: rate * hindrance(@along, @against), against: rate * hindrance(@against, @along) }
-}
-
-// Where a round's trips start and end. After the first, there's one in each zone, for the nodes
-// that the earlier ones don't reach. They're random, since a pattern can keep missing a floor.
-fn pick_roots(node_count: Int, zones: [List<Int>], edit rng: random.Rng) -> List<Int> {
-  proved require can_pick_from(node_count, zones)
-  claim every root in result { 0 <= root < node_count }
-
-  var roots: List<Int> = [rng.below(node_count)]
-  for zone in zones { roots.push(zone[rng.below(zone.size)]) }
-  roots
-}
-
-spec fn can_pick_from(node_count: Int, zones: [List<Int>]) -> Bool {
-  node_count > 0 and every zone in zones {
-    zone.size > 0 and every node in zone { 0 <= node < node_count }
-  }
-}
-
-fn Network.add_round_trips(
-  self,
-  edit flows: [Flow],
-  tolls: [Toll],
-  roots: [Int],
-  edit rng: random.Rng,
-) {
-  proved require flows.size == @links.graph.edges.size, tolls.size == flows.size
-  proved require every root in roots { @links.graph.has_node(root) }
-
-  add_trips(edit flows, @links, tolls, roots, edit rng)
-  add_trips(edit flows, @mirror, tolls, roots, edit rng)
-}
-
-// Sends people out from each root in turn, to the nodes that are left.
-fn add_trips(edit flows: [Flow], links: Links, tolls: [Toll], roots: [Int], edit rng: random.Rng) {
-  proved require flows.size == links.graph.edges.size, tolls.size == flows.size
-  proved require every root in roots { links.graph.has_node(root) }
-  claim never panics
-
-  graph = links.graph
-
-  // How many people get to each node, or pass through it.
-  var arrivals = List.filled(graph.node_count, 0.0)
-  for hop in reverse cheapest.search(links, tolls, roots) {
-    // If every node had a visitor, a quiet edge's trips in and out would cancel in every round, and
-    // it would never lean either way.
-    people = arrivals[hop.to] + F64(rng.below(2))
-    arrivals[hop.from] += people
-    if graph.edges[hop.edge].from == hop.from {
-      flows[hop.edge].along += people
-    } else {
-      flows[hop.edge].against += people
-    }
-  }
 }

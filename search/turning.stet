@@ -9,6 +9,9 @@ fn Network.turn_zones(self, edit flows: [Flow], labels: [Int], zones: [List<Int>
   proved require @links.graph.is_zoned_by(labels), can_pick_from(labels.size, zones)
   claim never panics
 
+  // With just one zone, nobody passes through.
+  if zones.size <= 1 { return }
+
   edges = @links.graph.edges
   costs = @costs_by_zone(flows, labels, zones)
   turned_costs = @costs_by_zone(flows.map(flow => flow.turned()), labels, zones)
