@@ -1,8 +1,18 @@
-// The third goal: a plan for any site, which loses no route.
+// The third goal: a plan for any site, which loses no route. It's made in three steps.
+//
+// 1. A traffic simulation gives a *proposal*: a direction for every edge, chosen for short trips.
+//    It may lose routes.
+// 2. The *draft* is the graph with each proposed direction fixed, if the proposal has a way back
+//    for it. The other edges are left as they were, so the draft has all of today's routes.
+// 3. A search within the zones directs the edges that are still free, and leaves two-way those that
+//    have to be. That's the *plan*.
+//
+// So a poor proposal can make trips long, but can't break any of the plan's rules.
 part of orient
 
 import ./search/traffic
 import ./search/within_zones
+import ./search/zones { Zones }
 import ./search/zoning
 
 // What a site plan does with an edge.
@@ -29,16 +39,12 @@ pub fn Graph.plan_site(self) -> SitePlan uses nothing {
   claim terminates
 
   links = Links.new(self)
-  labels = zoning.search(links)
-  zones = zoning.list(labels)
-  proof labels_give_zones(self, labels, zones)
-  draft = @adopt(traffic.propose(links))
-  proof draft_has_the_same_zones(self, draft, labels)
-  proof lowest_are_anchors(labels, zones)
-  directions = within_zones.search(draft, labels, zones.map(zone => zone[0]))
-  proof draft_plan_will_do(self, draft, labels, directions)
-  proof plan_shows_any_obstacle(self, directions, zones)
-  SitePlan { directions, zones }
+  zones = Zones.new(links)
+  proposal = traffic.propose(links)
+  draft = @adopt(proposal)
+  directions = @complete(draft, zones)
+  proof plan_shows_any_obstacle(self, directions, zones.members)
+  SitePlan { directions, zones: zones.into_members() }
 }
 
 // Fixes each proposed direction that has a way back in the proposal, which can't lose a route.
@@ -47,6 +53,8 @@ fn Graph.adopt(self, proposal: [Arc]) -> Graph {
   claim result.is_draft_of(self)
 
   proposed = @with_edges(proposal.map(arc => Edge.fixed(arc.from, arc.to)))
+
+  // An arc has a way back if its ends share a zone. Labels tell that, and cost less than `Zones`.
   labels = zoning.search(Links.new(proposed))
   var edges = copy @edges
   for index, edge in proposed.edges {
@@ -56,6 +64,20 @@ fn Graph.adopt(self, proposal: [Arc]) -> Graph {
   draft = @with_edges(edges)
   proof adopting_loses_nothing(self, proposed, labels, draft)
   draft
+}
+
+// Gives a direction to each edge that the draft left free, unless it has to stay two-way.
+fn Graph.complete(self, draft: Graph, zones: Zones) -> List<Direction> {
+  proved require draft.is_draft_of(self), zones.are_of(self)
+  claim @allows(result) and @keeps_routes(result)
+  claim every edge, direction in result { (direction is :two_way) == @needs_both_ways(edge) }
+  claim never panics
+  claim terminates
+
+  // The draft has lost no route, so it has the same zones.
+  directions = within_zones.search(draft, zones)
+  proof draft_plan_will_do(self, draft, zones.labels, directions)
+  directions
 }
 
 // The same nodes, with other edges.

@@ -77,16 +77,6 @@ proof fn adopting_loses_nothing(graph: Graph, proposed: Graph, labels: [Int], dr
   steps_keep_routes(graph, draft.arcs(draft.today()))
 }
 
-proof fn draft_has_the_same_zones(graph: Graph, draft: Graph, labels: [Int]) {
-  require draft.is_draft_of(graph), graph.is_zoned_by(labels)
-  claim draft.is_zoned_by(labels)
-}
-
-proof fn lowest_are_anchors(labels: [Int], zones: [List<Int>]) {
-  require are_listed(labels, zones, labels.size)
-  claim within_zones.are_anchors(labels, zones.map(zone => zone[0]))
-}
-
 proof fn draft_plan_will_do(graph: Graph, draft: Graph, labels: [Int], directions: [Direction]) {
   require draft.is_draft_of(graph), graph.is_zoned_by(labels)
   require draft.allows(directions), draft.keeps_routes(directions)

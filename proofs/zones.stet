@@ -126,7 +126,7 @@ internal spec fn are_listed(labels: [Int], zones: [List<Int>], end: Int) -> Bool
     }
 }
 
-proof fn labels_give_zones(graph: Graph, labels: [Int], zones: [List<Int>]) {
+internal proof fn labels_give_zones(graph: Graph, labels: [Int], zones: [List<Int>]) {
   require graph.is_zoned_by(labels), are_listed(labels, zones, labels.size)
   claim graph.are_zones(zones)
 

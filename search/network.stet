@@ -20,19 +20,13 @@ fn mirrored(graph: Graph) -> Graph {
 
 // Where a round's trips start and end. After the first, there's one in each zone, for the nodes
 // that the earlier ones don't reach. They're random, since a pattern can keep missing a floor.
-fn pick_roots(node_count: Int, zones: [List<Int>], edit rng: random.Rng) -> List<Int> {
-  proved require can_pick_from(node_count, zones)
-  claim every root in result { 0 <= root < node_count }
+fn pick_roots(graph: Graph, zones: Zones, edit rng: random.Rng) -> List<Int> {
+  proved require graph.node_count > 0, zones.are_of(graph)
+  claim result.size > 0 and every root in result { graph.has_node(root) }
 
-  var roots: List<Int> = [rng.below(node_count)]
-  for zone in zones { roots.push(zone[rng.below(zone.size)]) }
+  var roots: List<Int> = [rng.below(graph.node_count)]
+  for zone in zones.members { roots.push(zone[rng.below(zone.size)]) }
   roots
-}
-
-spec fn can_pick_from(node_count: Int, zones: [List<Int>]) -> Bool {
-  node_count > 0 and every zone in zones {
-    zone.size > 0 and every node in zone { 0 <= node < node_count }
-  }
 }
 
 fn Network.add_round_trips(

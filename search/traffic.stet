@@ -20,8 +20,7 @@ import ../orient { Arc, Edge, Graph }
 import ./cheapest { Toll }
 import ./compact
 import ./links { Links }
-import ./within_zones
-import ./zoning
+import ./zones { Zones }
 
 // How many people have lately gone the way that an edge is written, and how many the other way.
 type Flow { along: F64 = 0.0, against: F64 = 0.0 }
@@ -56,22 +55,20 @@ fn simulate(graph: Graph) -> List<Flow> {
 
   if graph.edges.is_empty() { return [] }
   whole = Network.new(graph, mirrored(graph))
-  labels = zoning.search(whole.links)
-  zones = zoning.list(labels)
-  var flows = form_lanes(whole, labels, zones)
-  whole.turn_zones(edit flows, labels, zones)
+  zones = Zones.new(whole.links)
+  var flows = form_lanes(whole, zones)
+  whole.turn_zones(edit flows, zones)
   flows
 }
 
 // Runs the rounds, and returns each edge's traffic after the last.
-fn form_lanes(whole: Network, labels: [Int], zones: [List<Int>]) -> List<Flow> {
-  proved require not whole.links.graph.edges.is_empty()
-  proved require whole.links.graph.is_zoned_by(labels), can_pick_from(labels.size, zones)
+fn form_lanes(whole: Network, zones: Zones) -> List<Flow> {
+  proved require not whole.links.graph.edges.is_empty(), zones.are_of(whole.links.graph)
   claim result.size == whole.links.graph.edges.size
   claim never panics
 
   graph = whole.links.graph
-  inner = graph.with_edges(within_zones.inner_edges(graph, labels))
+  inner = graph.with_edges(zones.inner_edges(graph))
   local = Network.new(inner, mirrored(inner))
 
   // The seed is fixed, so that the same graph always gets the same plan.
@@ -85,7 +82,7 @@ fn form_lanes(whole: Network, labels: [Int], zones: [List<Int>]) -> List<Flow> {
     }
 
     network = if round.is_local { local } else { whole }
-    roots = pick_roots(graph.node_count, zones, edit rng)
+    roots = pick_roots(graph, zones, edit rng)
     network.add_round_trips(edit flows, tolls, roots, edit rng)
   }
 

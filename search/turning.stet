@@ -4,48 +4,49 @@
 part of traffic
 
 // Turns each zone that has no fixed edge, if its trips are clearly cheaper that way.
-fn Network.turn_zones(self, edit flows: [Flow], labels: [Int], zones: [List<Int>]) {
-  proved require flows.size == @links.graph.edges.size
-  proved require @links.graph.is_zoned_by(labels), can_pick_from(labels.size, zones)
+fn Network.turn_zones(self, edit flows: [Flow], zones: Zones) {
+  proved require flows.size == @links.graph.edges.size > 0, zones.are_of(@links.graph)
   claim never panics
 
   // With just one zone, nobody passes through.
-  if zones.size <= 1 { return }
+  if zones.count == 1 { return }
 
-  edges = @links.graph.edges
-  costs = @costs_by_zone(flows, labels, zones)
-  turned_costs = @costs_by_zone(flows.map(flow => flow.turned()), labels, zones)
+  costs = @costs_by_zone(flows, zones)
+  turned_costs = @costs_by_zone(flows.map(flow => flow.turned()), zones)
   var should_turn =
-    List.filled_by(labels.size, label => turned_costs[label] * least_gain < costs[label])
-  for edge in edges {
-    if edge.is_fixed and edge.from != edge.to and labels[edge.from] == labels[edge.to] {
-      should_turn[labels[edge.from]] = false
+    List.filled_by(zones.count, label => turned_costs[label] * least_gain < costs[label])
+  for edge in @links.graph.edges {
+    if edge.is_fixed and edge.from != edge.to and zones.is_inner(edge) {
+      should_turn[zones.labels[edge.from]] = false
     }
   }
 
-  for index, edge in edges {
-    if not edge.is_fixed and should_turn[labels[edge.from]] { flows[index] = flows[index].turned() }
+  for index, edge in @links.graph.edges {
+    if not edge.is_fixed and should_turn[zones.labels[edge.from]] {
+      flows[index] = flows[index].turned()
+    }
   }
 }
 
 // What some trips across the site would cost in each zone, by its label. They're the same trips on
 // every call.
-fn Network.costs_by_zone(self, flows: [Flow], labels: [Int], zones: [List<Int>]) -> List<F64> {
-  proved require flows.size == @links.graph.edges.size
-  proved require @links.graph.is_zoned_by(labels), can_pick_from(labels.size, zones)
-  claim result.size == labels.size
+fn Network.costs_by_zone(self, flows: [Flow], zones: Zones) -> List<F64> {
+  proved require flows.size == @links.graph.edges.size > 0, zones.are_of(@links.graph)
+  claim result.size == zones.count
   claim never panics
 
   tolls = flows.map(flow => flow.toll(last_rate))
-  var costs = List.filled(labels.size, 0.0), rng = random.new(0)
+  var costs = List.filled(zones.count, 0.0), rng = random.new(0)
   for _ in 0..trial_rounds {
-    roots = pick_roots(labels.size, zones, edit rng)
+    roots = pick_roots(@links.graph, zones, edit rng)
     var trips = List.filled(flows.size, Flow {})
     @add_round_trips(edit trips, tolls, roots, edit rng)
     for index, edge in @links.graph.edges {
+      label = zones.labels[edge.from]
+
       // Where the trips start, the cost would only show which way suits that one node.
-      if edge.is_fixed or labels[edge.from] == labels[roots[0]] { continue }
-      costs[labels[edge.from]] += trips[index].cost(tolls[index])
+      if edge.is_fixed or label == zones.labels[roots[0]] { continue }
+      costs[label] += trips[index].cost(tolls[index])
     }
   }
 

@@ -12,10 +12,11 @@ import ../orient {
 }
 import ./links { Links }
 import ./one_way { Found, crossings, crossings_are_bridges, is_real_bridge }
+import ./zones { Zones }
 
-// `anchors` has one node of each zone.
-pub fn search(graph: Graph, labels: [Int], anchors: [Int]) -> List<Direction> {
-  proved require graph.is_zoned_by(labels), are_anchors(labels, anchors)
+pub fn search(graph: Graph, zones: Zones) -> List<Direction> {
+  spec labels = zones.labels
+  proved require zones.are_of(graph)
   claim graph.allows(result) and graph.keeps_routes(result)
   claim every edge, direction in result {
     if direction is :two_way { graph.is_bridge_in_zone(labels, edge) }
@@ -24,7 +25,8 @@ pub fn search(graph: Graph, labels: [Int], anchors: [Int]) -> List<Direction> {
   claim never panics
   claim terminates
 
-  tied = tie_zones(graph, labels, anchors)
+  spec anchors = anchors_of(zones)
+  tied = tie_zones(graph, zones)
   found = one_way.search(Links.new(tied), :keep_two_way) catch obstacle {
     proof if obstacle is :no_way_out(group) {
       ties_leave_a_way_out(graph, labels, anchors, tied, group)
@@ -53,20 +55,11 @@ pub fn search(graph: Graph, labels: [Int], anchors: [Int]) -> List<Direction> {
   directions
 }
 
-fn tie_zones(graph: Graph, labels: [Int], anchors: [Int]) -> Graph {
-  proved require labels.size == graph.node_count, are_anchors(labels, anchors)
-  claim is_tied(graph, labels, anchors, result)
+// Each zone's lowest node is its *anchor*, and is tied to the first zone's.
+fn tie_zones(graph: Graph, zones: Zones) -> Graph {
+  proved require zones.are_of(graph)
+  claim is_tied(graph, zones.labels, anchors_of(zones), result)
 
-  graph.with_edges(
-    inner_edges(graph, labels) + anchors.map(anchor => Edge.free(anchors[0], anchor))
-  )
-}
-
-// An edge between zones becomes a loop, so that the other edges keep their positions.
-pub fn inner_edges(graph: Graph, labels: [Int]) -> List<Edge> {
-  proved require labels.size == graph.node_count
-
-  graph.edges.map(edge => {
-    if labels[edge.from] == labels[edge.to] { edge } else { Edge.fixed(edge.from, edge.from) }
-  })
+  ties = zones.members.map(zone => Edge.free(zones.members[0][0], zone[0]))
+  graph.with_edges(zones.inner_edges(graph) + ties)
 }

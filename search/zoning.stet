@@ -7,9 +7,7 @@
 
 part proofs/zoning
 
-import ../orient {
-  Arc, are_listed, has_arc, is_rising, reaches_itself, reaches_neighbor, reaches_via,
-}
+import ../orient { Arc, has_arc, is_rising, reaches_itself, reaches_neighbor, reaches_via }
 import ./links { Links, has_link }
 
 const unseen = -1
@@ -127,31 +125,4 @@ fn Zoning.close_group(edit self) {
   @open.truncate(start)
   @zone_count += 1
   proof sound_after_closing(old self, self, start)
-}
-
-// Lists the nodes that have each label in rising order, with the lists in order of their lowest.
-pub fn list(labels: [Int]) -> List<List<Int>> {
-  proved require every label in labels { 0 <= label < labels.size }
-  claim are_listed(labels, result, labels.size)
-  claim never panics
-
-  var zones = List<List<Int>>()
-
-  // Where each label's nodes are in `zones`.
-  var positions: List<Int?> = List.filled(labels.size, none)
-  for node, label in labels {
-    invariant every at, zone in zones { positions[labels[zone[0]]] == at }
-    invariant every known, position in positions {
-      if position is some(at) { 0 <= at < zones.size and labels[zones[at][0]] == known }
-    }
-
-    if positions[label] is some(at) {
-      zones[at].push(node)
-    } else {
-      positions[label] = zones.size
-      zones.push([node])
-    }
-  }
-
-  zones
 }

@@ -2,7 +2,7 @@
 part of within_zones
 
 // Whether there's exactly one anchor with each node's label.
-pub spec fn are_anchors(labels: [Int], anchors: [Int]) -> Bool {
+spec fn are_anchors(labels: [Int], anchors: [Int]) -> Bool {
   (every anchor in anchors { 0 <= anchor < labels.size })
     and (every label in labels {
       any anchor in anchors { labels[anchor] == label }
@@ -10,6 +10,12 @@ pub spec fn are_anchors(labels: [Int], anchors: [Int]) -> Bool {
     and every a in anchors {
       every b in anchors { a == b or labels[a] != labels[b] }
     }
+}
+
+spec fn anchors_of(zones: Zones) -> [Int] {
+  claim are_anchors(zones.labels, result)
+
+  zones.members.map(zone => zone[0])
 }
 
 spec fn is_tied(graph: Graph, labels: [Int], anchors: [Int], tied: Graph) -> Bool {
