@@ -3,10 +3,9 @@
 // Arguments name the shapes to try, where the default is all of them.
 import orient { Edge }
 import random
-import ../tests/sites {
-  building, graph_of, growth, halls, in_a_row, irregular_halls, random_building, random_halls, ring,
-  sampled_growth, shuffled,
-}
+import ../tests/graphs { graph_of, ring, shuffled }
+import ../tests/sites { building, halls, in_a_row, irregular_halls, random_building, random_halls }
+import ../tests/trip_lengths { growth, sampled_growth }
 
 // A ring or a single corridor has just one lane, which forces longer trips.
 table Shape         | samples: Int | max_growth: F64 {

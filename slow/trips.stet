@@ -2,7 +2,9 @@
 // prints the worst trips, which README.md quotes, and fails if any grew by more than half.
 import orient { Edge }
 import random
-import ../tests/sites { Growth, graph_of, grid, growth, shuffled, town }
+import ../tests/graphs { graph_of, grid, shuffled }
+import ../tests/sites { town }
+import ../tests/trip_lengths { Growth, growth }
 
 const samples = 300
 const max_growth = 1.5

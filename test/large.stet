@@ -2,7 +2,8 @@
 // argument sets the rough number of edges.
 import orient { Edge, Graph }
 import random
-import ../tests/sites { graph_of, grid, ring }
+import ../tests/graphs { graph_of, grid, ring }
+import ../tests/refusals { can_keep_reachable, overload_of }
 
 const default_edge_count = 1_000_000
 
@@ -32,7 +33,7 @@ table Shape | load_sorts: Int {
 }
 
 // `busiest` is the lowest possible top load, where that's known.
-data Sample { graph: Graph, can_reach_all: Bool, busiest: Int? = none }
+data Sample { graph: Graph, can_keep_reachable: Bool, busiest: Int? = none }
 
 fn sample(shape: Shape, size: Size) -> Sample {
   var rng = random.new(7)
@@ -42,7 +43,7 @@ fn sample(shape: Shape, size: Size) -> Sample {
     :ring => {
       edges =
         ring(size).map(edge => if rng.below(2) == 0 { edge } else { Edge.free(edge.to, edge.from) })
-      Sample { graph: graph_of(edges), can_reach_all: true, busiest: 1 }
+      Sample { graph: graph_of(edges), can_keep_reachable: true, busiest: 1 }
     }
     :random => {
       n = size / 4
@@ -52,18 +53,18 @@ fn sample(shape: Shape, size: Size) -> Sample {
         is_fixed: rng.below(4) == 0,
       })
 
-      Sample { graph: graph_of(ring(n) + extra), can_reach_all: true }
+      Sample { graph: graph_of(ring(n) + extra), can_keep_reachable: true }
     }
     :grid => {
       width = (size / 2).isqrt()
       edges = grid(width, width)
         .map(edge => if rng.below(2) == 0 { edge } else { Edge.free(edge.to, edge.from) })
-      Sample { graph: graph_of(edges), can_reach_all: true, busiest: 2 }
+      Sample { graph: graph_of(edges), can_keep_reachable: true, busiest: 2 }
     }
     // Two nodes start with all the load.
     :hubs => Sample {
       graph: graph_of(List.filled_by(size, i => Edge.free(2 + i / 2, i % 2))),
-      can_reach_all: true,
+      can_keep_reachable: true,
       busiest: 2,
     }
     // Low-numbered nodes have far more edges, so the loads end up at many levels.
@@ -76,7 +77,7 @@ fn sample(shape: Shape, size: Size) -> Sample {
           rng.below(1 + rng.below(1 + rng.below(n))),
         ),
       )
-      Sample { graph: graph_of(ring(n) + extra), can_reach_all: true }
+      Sample { graph: graph_of(ring(n) + extra), can_keep_reachable: true }
     }
     :clique => {
       var edges = List<Edge>()
@@ -84,7 +85,7 @@ fn sample(shape: Shape, size: Size) -> Sample {
         for a in 0..b { edges.push(Edge.free(a, b)) }
       }
 
-      Sample { graph: graph_of(edges), can_reach_all: true, busiest: side / 2 }
+      Sample { graph: graph_of(edges), can_keep_reachable: true, busiest: side / 2 }
     }
     // Paths of every length, each of which has to be reversed from end to end.
     :comb => {
@@ -95,7 +96,7 @@ fn sample(shape: Shape, size: Size) -> Sample {
         first += length + 1
       }
 
-      Sample { graph: graph_of(edges), can_reach_all: false, busiest: 1 }
+      Sample { graph: graph_of(edges), can_keep_reachable: false, busiest: 1 }
     }
     // A long strip, with extra load to carry along it.
     :corridor => {
@@ -103,7 +104,7 @@ fn sample(shape: Shape, size: Size) -> Sample {
       length = size / (2 * width)
       last = width * length - 1
       extra = List.filled_by(length, i => Edge.fixed(0, last - i % (width * width)))
-      Sample { graph: graph_of(grid(width, length) + extra), can_reach_all: true }
+      Sample { graph: graph_of(grid(width, length) + extra), can_keep_reachable: true }
     }
     // Busy nodes at the ends of tails of every length, and room only in the tangle that those hang
     // from. A search from the busy nodes fills the tangle from the shortest tails alone.
@@ -122,7 +123,7 @@ fn sample(shape: Shape, size: Size) -> Sample {
         edges.push(Edge.fixed(0, previous))
       }
 
-      Sample { graph: graph_of(edges), can_reach_all: false, busiest: 2 }
+      Sample { graph: graph_of(edges), can_keep_reachable: false, busiest: 2 }
     }
     // A chain of thick links, whose nodes get busier along it.
     :stairs => {
@@ -131,7 +132,7 @@ fn sample(shape: Shape, size: Size) -> Sample {
         edges.extend(List.filled(node + 1, Edge.free(node - 1, node)))
       }
 
-      Sample { graph: graph_of(edges), can_reach_all: true }
+      Sample { graph: graph_of(edges), can_keep_reachable: true }
     }
     // A grid whose edges are all written toward the middle. The shortest paths to its rim get in
     // each other's way, though there's room for many longer ones.
@@ -142,12 +143,12 @@ fn sample(shape: Shape, size: Size) -> Sample {
         if place < width / 2 { edge } else { Edge.free(edge.to, edge.from) }
       })
 
-      Sample { graph: graph_of(edges), can_reach_all: true, busiest: 2 }
+      Sample { graph: graph_of(edges), can_keep_reachable: true, busiest: 2 }
     }
     // A chain of equally thick links, all written the same way.
     :cable => Sample {
       graph: graph_of(List.filled_by(side * side, i => Edge.free(i / side, i / side + 1))),
-      can_reach_all: true,
+      can_keep_reachable: true,
       busiest: side,
     }
   }
@@ -204,16 +205,6 @@ fn is_covered(holiday: Holiday) -> Bool {
   holiday.away.all(node => loads[node] == 0) and loads.sum() == holiday.graph.edges.size
 }
 
-fn can_reach_all(graph: Graph) -> Bool {
-  _ = graph.keep_reachable() catch _ { return false }
-  true
-}
-
-fn can_meet(graph: Graph, limit: Size) -> Bool {
-  _ = graph.spread_load_within(limit) catch _ { return false }
-  true
-}
-
 fn time_of(work: fn()) -> Duration {
   start = Clock.monotonic()
   work()
@@ -246,7 +237,7 @@ fn is_fast(title: Str, graph: Graph, max_sorts: Int, call: fn()) -> Bool {
 
 fn is_on_time(shape: Shape, graph: Graph, edit rng: random.Rng) -> Bool {
   inward = rewritten(graph, edit rng)
-  is_fast("reachability", graph, reachability_sorts, () => { _ = can_reach_all(graph) })
+  is_fast("reachability", graph, reachability_sorts, () => { _ = can_keep_reachable(graph) })
     and is_fast("loads", graph, shape.load_sorts, () => { _ = graph.spread_load() })
     and is_fast("loads, rewritten,", inward, rewritten_load_sorts, () => {
       _ = inward.spread_load()
@@ -263,10 +254,10 @@ fn is_covered_on_time(holiday: Holiday) -> Bool {
 fn is_right(expected: Sample) -> Bool {
   graph = expected.graph
   busiest = graph.spread_load().loads.max() else panic("every sample has nodes")
-  can_reach_all(graph) == expected.can_reach_all
+  can_keep_reachable(graph) == expected.can_keep_reachable
     and (expected.busiest is none or expected.busiest == busiest)
-    and can_meet(graph, busiest)
-    and not can_meet(graph, busiest - 1)
+    and overload_of(graph, busiest) is none
+    and overload_of(graph, busiest - 1) is not none
 }
 
 fn main() -> u8 {

@@ -2,7 +2,9 @@
 // edges.
 import orient { Edge, Graph }
 import random
-import ../tests/sites { carried_out, graph_of, grid, ring, shuffled, town, trips, wheel }
+import ../tests/graphs { graph_of, grid, ring, shuffled, wheel }
+import ../tests/sites { town }
+import ../tests/trip_lengths { carried_out, trips }
 
 const default_edge_count = 100_000
 

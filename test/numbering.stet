@@ -1,7 +1,9 @@
 // Fails if the way that a site is numbered makes its plan slow.
 import orient { Edge, Graph }
 import random
-import ../tests/sites { graph_of, grid, ring, shuffled, spaced_out, town, trips, wheel }
+import ../tests/graphs { graph_of, grid, ring, shuffled, spaced_out, wheel }
+import ../tests/sites { town }
+import ../tests/trip_lengths { trips }
 
 // That's a second for a million.
 const time_per_node = 1us

@@ -1,5 +1,7 @@
 import random
-import ./sites { building, graph_of, growth, random_building, sampled_growth, shuffled, trips }
+import ./graphs { graph_of, shuffled }
+import ./sites { building, random_building }
+import ./trip_lengths { growth, sampled_growth, trips }
 
 test "five floors of 2 by 50 are one zone, and all one-way" {
   graph = graph_of(building(5, 2, 50))

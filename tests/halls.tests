@@ -1,9 +1,8 @@
 import orient { Arc, Edge }
 import random
-import ./sites {
-  carried_out, graph_of, growth, halls, in_a_row, irregular_halls, random_halls, ring,
-  sampled_growth, shuffled, trips,
-}
+import ./graphs { graph_of, ring, shuffled }
+import ./sites { halls, in_a_row, irregular_halls, random_halls }
+import ./trip_lengths { carried_out, growth, sampled_growth, trips }
 
 test "ten halls of 5 by 5 are ten zones, all one-way, with short trips" {
   graph = graph_of(halls(10, 5))

@@ -1,58 +1,54 @@
 import orient { Edge, Graph, Overload }
 import random
-import ./model { graph_of }
-import ./sites { ring }
-
-fn overload_of(graph: Graph, limit: Size) -> Overload? {
-  _ = graph.spread_load_within(limit) catch overload { return overload }
-  none
-}
+import ./graphs { each_graph, random_graph, ring }
+import ./model
+import ./refusals { overload_of }
 
 test "a limit that can just be met is met" {
-  graph = graph_of(3, List.filled(4, Edge.free(0, 1)) + [Edge.free(2, 1)])
+  graph = Graph.new(3, List.filled(4, Edge.free(0, 1)) + [Edge.free(2, 1)])
   expect graph.spread_load_within(2).loads == [2, 2, 1]
 }
 
 test "a generous limit is no excuse for unfairness" {
   limit = each(4, 1 << 56, Int.max_value())
-  expect graph_of(2, List.filled(4, Edge.free(0, 1))).spread_load_within(limit).loads == [2, 2]
+  expect Graph.new(2, List.filled(4, Edge.free(0, 1))).spread_load_within(limit).loads == [2, 2]
 }
 
 test "a refusal names the nodes that are short of room, and not those that are only full" {
   edges = List.filled(3, Edge.free(1, 2)) + [Edge.free(0, 1), Edge.free(3, 3)]
-  expect overload_of(graph_of(4, edges), 1) == Overload { nodes: [1, 2], forced: 3, limit: 1 }
+  expect overload_of(Graph.new(4, edges), 1) == Overload { nodes: [1, 2], forced: 3, limit: 1 }
 }
 
 test "a refusal names all that the busiest could pass load to, though fewer would do" {
   // Node 1 is over the limit by itself, and could pass an edge to node 2. Node 0 is out of reach.
   edges = List.filled(3, Edge.fixed(0, 1)) + List.filled(2, Edge.fixed(0, 2)) + [Edge.free(2, 1)]
-  graph = graph_of(3, edges + [Edge.fixed(0, 2)])
+  graph = Graph.new(3, edges + [Edge.fixed(0, 2)])
   expect overload_of(graph, 2) == Overload { nodes: [1, 2], forced: 7, limit: 2 }
 }
 
 test "a refusal names the busiest node, and not just the first that's over the limit" {
-  graph = graph_of(3, List.filled(2, Edge.fixed(0, 1)) + List.filled(3, Edge.fixed(0, 2)))
+  graph = Graph.new(3, List.filled(2, Edge.fixed(0, 1)) + List.filled(3, Edge.fixed(0, 2)))
   expect overload_of(graph, 1) == Overload { nodes: [2], forced: 3, limit: 1 }
 }
 
 test "fixed edges count against the node that they point to" {
-  graph = graph_of(3, [Edge.fixed(0, 2), Edge.fixed(1, 2)])
+  graph = Graph.new(3, [Edge.fixed(0, 2), Edge.fixed(1, 2)])
   expect overload_of(graph, 1) == Overload { nodes: [2], forced: 2, limit: 1 }
 }
 
 test "a limit of 0 is met only where there are no edges" {
-  expect graph_of(each(0, 2), []).spread_load_within(0).arcs.is_empty()
-  expect overload_of(graph_of(2, [Edge.free(0, 1)]), 0)
+  expect Graph.new(each(0, 2), []).spread_load_within(0).arcs.is_empty()
+  expect overload_of(Graph.new(2, [Edge.free(0, 1)]), 0)
     == Overload { nodes: [0, 1], forced: 1, limit: 0 }
 }
 
 test "a refusal for one node and one edge is worded in the singular" {
-  expect graph_of(1, [Edge.free(0, 0)]).spread_load_within(0) fails Overload(overload)
+  expect Graph.new(1, [Edge.free(0, 0)]).spread_load_within(0) fails Overload(overload)
     and "{overload}" == "node 0 must take 1 edge, but a limit of 0 each allows 0"
 }
 
 test "a refusal's message names eight nodes, and its fields have them all" {
-  graph = graph_of(10, ring(10))
+  graph = Graph.new(10, ring(10))
   overload = overload_of(graph, 0) else panic("a limit of 0 wasn't refused")
   expect overload == Overload { nodes: [0, 1, 2, 3, 4, 5, 6, 7, 8, 9], forced: 10, limit: 0 }
   expect "{overload}"
@@ -94,17 +90,17 @@ fn check_against_every_orientation(graph: Graph) {
 }
 
 test "every graph of three nodes and up to four edges" {
-  model.each_graph(3, 4, graph => check_against_every_orientation(graph))
+  each_graph(3, 4, graph => check_against_every_orientation(graph))
 }
 
 test "small random graphs are refused just the limits that no orientation meets" (seed: u32) {
   var rng = random.new(seed)
-  check_against_every_orientation(model.random_graph(edit rng, 1 + rng.below(6), rng.below(11)))
+  check_against_every_orientation(random_graph(edit rng, 1 + rng.below(6), rng.below(11)))
 }
 
 test "any limit from the top load up is met, with the same spread" (seed: u32, number: Int) {
   var rng = random.new(seed)
-  graph = model.random_graph(edit rng, 1 + rng.below(6), rng.below(11))
+  graph = random_graph(edit rng, 1 + rng.below(6), rng.below(11))
   spread = graph.spread_load()
   limit = max(number, model.busiest_first(spread.loads)[0])
   expect graph.spread_load_within(limit) == spread
@@ -113,7 +109,7 @@ test "any limit from the top load up is met, with the same spread" (seed: u32, n
 test "in larger random graphs, one less than the top load is refused" (seed: u32) {
   var rng = random.new(seed)
   node_count = 1 + rng.below(60)
-  graph = model.random_graph(edit rng, node_count, 1 + rng.below(6 * node_count))
+  graph = random_graph(edit rng, node_count, 1 + rng.below(6 * node_count))
   limit = model.busiest_first(graph.spread_load().loads)[0] - 1
   overload = overload_of(graph, limit) else panic("a limit of {limit} wasn't refused")
   expect model.is_node_set(graph, overload.nodes) and overload.forced > limit * overload.nodes.size

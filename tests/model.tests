@@ -1,35 +1,5 @@
-// Small graphs, and a slow, plain account of the spec's words. It calls none of the package's
-// logic.
+// A slow, plain account of the spec's words. It calls none of the package's logic.
 import orient { Arc, Edge, Graph }
-import random
-
-// Calls `check` with every graph of that many nodes and up to that many edges, in every order.
-pub fn each_graph<E>(node_count: Size, max_edges: Int, check: fn(Graph) fails E) fails E {
-  var choices = List<Edge>()
-  for a in 0..node_count {
-    for b in 0..node_count { choices.extend([Edge.free(a, b), Edge.fixed(a, b)]) }
-  }
-
-  for edge_count in 0..=max_edges {
-    for number in 0..choices.size.pow(edge_count) {
-      edges = List.filled_by(edge_count, i => choices[number / choices.size.pow(i) % choices.size])
-      check(graph_of(node_count, edges))
-    }
-  }
-}
-
-pub fn graph_of(node_count: Size, edges: [Edge]) -> Graph {
-  Graph.new(node_count, copy edges) catch e { panic("{e}") }
-}
-
-pub fn random_graph(edit rng: random.Rng, node_count: Size, edge_count: Size) -> Graph {
-  fixed_in_four = rng.below(4)
-  graph_of(node_count, List.filled_by(edge_count, _ => Edge {
-    from: rng.below(node_count),
-    to: rng.below(node_count),
-    is_fixed: rng.below(4) < fixed_in_four,
-  }))
-}
 
 pub fn all_orientations(graph: Graph) -> List<List<Arc>> {
   var all: List<List<Arc>> = [[]]
@@ -77,7 +47,7 @@ pub fn needs_both_ways(graph: Graph, index: Int) -> Bool {
   directions(graph.edges[index]).all(arc => {
     var edges = copy graph.edges
     edges[index] = Edge.fixed(arc.from, arc.to)
-    routes_today(graph_of(graph.node_count, edges)) != routes_today(graph)
+    routes_today(Graph.new(graph.node_count, edges)) != routes_today(graph)
   })
 }
 

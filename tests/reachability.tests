@@ -1,60 +1,53 @@
 import orient { Arc, Bridge, Edge, Graph, Obstacle }
 import random
-import ./model { graph_of }
-
-fn ring(first: Int, size: Size) -> List<Edge> {
-  List.filled_by(size, i => Edge.free(first + i, first + (i + 1) % size))
-}
-
-fn obstacle_of(graph: Graph) -> Obstacle? {
-  _ = graph.keep_reachable() catch obstacle { return obstacle }
-  none
-}
+import ./graphs { each_graph, random_graph, ring }
+import ./model
+import ./refusals { obstacle_of }
 
 test "one fixed edge decides the way around a ring" {
-  graph = graph_of(3, [Edge.free(0, 1), Edge.fixed(2, 1), Edge.free(2, 0)])
+  graph = Graph.new(3, [Edge.free(0, 1), Edge.fixed(2, 1), Edge.free(2, 0)])
   expect graph.keep_reachable().map(arc => (arc.from, arc.to)) == [(1, 0), (2, 1), (0, 2)]
 }
 
 test "two edges between the same nodes go opposite ways" {
-  graph = graph_of(2, [Edge.free(0, 1), Edge.free(0, 1)])
+  graph = Graph.new(2, [Edge.free(0, 1), Edge.free(0, 1)])
   expect graph.keep_reachable() == [Arc { from: 0, to: 1 }, Arc { from: 1, to: 0 }]
 }
 
 test "with no node or one, everyone is already there" {
-  expect graph_of(each(0, 1), []).keep_reachable().is_empty()
-  expect graph_of(1, [Edge.free(0, 0)]).keep_reachable() == [Arc { from: 0, to: 0 }]
+  expect Graph.new(each(0, 1), []).keep_reachable().is_empty()
+  expect Graph.new(1, [Edge.free(0, 0)]).keep_reachable() == [Arc { from: 0, to: 0 }]
 }
 
 test "the one edge between two rings is a bridge" {
-  graph = graph_of(6, ring(0, 3) + ring(3, 3) + [Edge.free(4, 1)])
+  graph = Graph.new(6, ring(3) + ring(3, first: 3) + [Edge.free(4, 1)])
   expect obstacle_of(graph) == :bridge(Bridge { edge: 6, side: [3, 4, 5] })
 }
 
 test "a bridge's side is the one without node 0, however the bridge is written" {
   bridge = each(Edge.free(2, 3), Edge.free(3, 2))
-  expect obstacle_of(graph_of(5, [bridge] + ring(0, 3) + ring(3, 2)))
+  expect obstacle_of(Graph.new(5, [bridge] + ring(3) + ring(2, first: 3)))
     == :bridge(Bridge { edge: 0, side: [3, 4] })
 
   // That holds even if node 0 is alone, and the other side is all the rest.
-  expect obstacle_of(graph_of(5, ring(1, 4) + [each(Edge.free(0, 2), Edge.free(2, 0))]))
+  expect obstacle_of(Graph.new(5, ring(4, first: 1) + [each(Edge.free(0, 2), Edge.free(2, 0))]))
     == :bridge(Bridge { edge: 4, side: [1, 2, 3, 4] })
 }
 
 test "a fixed edge that's the only link leaves no way out of the side that it points to" {
-  rings = ring(0, 3) + ring(3, 3)
+  rings = ring(3) + ring(3, first: 3)
   (near, far) = (each(0..3), each(3..6))
-  expect obstacle_of(graph_of(6, rings + [Edge.fixed(near, far)])) == :no_way_out([3, 4, 5])
-  expect obstacle_of(graph_of(6, rings + [Edge.fixed(far, near)])) == :no_way_out([0, 1, 2])
+  expect obstacle_of(Graph.new(6, rings + [Edge.fixed(near, far)])) == :no_way_out([3, 4, 5])
+  expect obstacle_of(Graph.new(6, rings + [Edge.fixed(far, near)])) == :no_way_out([0, 1, 2])
 }
 
 test "a ring that fixed edges only lead into has no way out" {
-  graph = graph_of(6, ring(0, 3) + ring(3, 3) + [Edge.fixed(1, 4), Edge.fixed(2, 5)])
+  graph = Graph.new(6, ring(3) + ring(3, first: 3) + [Edge.fixed(1, 4), Edge.fixed(2, 5)])
   expect obstacle_of(graph) == :no_way_out([3, 4, 5])
 }
 
 test "a graph in two pieces is refused" {
-  expect obstacle_of(graph_of(6, ring(0, 3) + ring(3, 3))) == :no_way_out([0, 1, 2])
+  expect obstacle_of(Graph.new(6, ring(3) + ring(3, first: 3))) == :no_way_out([0, 1, 2])
 }
 
 test "a refusal's message names the first few nodes" {
@@ -99,19 +92,19 @@ fn check_against_every_orientation(graph: Graph) {
 }
 
 test "every graph of three nodes and up to four edges" {
-  model.each_graph(3, 4, graph => check_against_every_orientation(graph))
+  each_graph(3, 4, graph => check_against_every_orientation(graph))
 }
 
 test "small random graphs are refused just when no orientation works" (seed: u32) {
   var rng = random.new(seed)
-  check_against_every_orientation(model.random_graph(edit rng, 2 + rng.below(4), rng.below(11)))
+  check_against_every_orientation(random_graph(edit rng, 2 + rng.below(4), rng.below(11)))
 }
 
 test "larger random graphs get directions or a real obstacle" {
   var rng = random.new(1), oriented = 0
   for _ in 0..2_000 {
     node_count = 4 + rng.below(16)
-    graph = model.random_graph(edit rng, node_count, node_count * (2 + rng.below(3)))
+    graph = random_graph(edit rng, node_count, node_count * (2 + rng.below(3)))
     oriented += Int(check_answer(graph))
   }
 

@@ -1,11 +1,14 @@
 import orient { Arc, Edge, Graph, SitePlan }
 import random
-import ./model { graph_of }
-import ./sites { carried_out, grid, in_a_row, ring, spaced_out }
+import ./graphs { each_graph, grid, random_graph, ring, spaced_out }
+import ./model
+import ./refusals { can_keep_reachable }
+import ./sites { in_a_row }
+import ./trip_lengths { carried_out }
 
 // Reads edges such as "0-1, 1>2", of which the first is free and the second is fixed.
 fn site(node_count: Size, edges: Str) -> Graph {
-  graph_of(node_count, edges.split(',').map(edge => {
+  Graph.new(node_count, edges.split(',').map(edge => {
     ends = edge.trim().replace(">", "-").split('-').filter_map(end => end.to_int())
     Edge { from: ends[0], to: ends[1], is_fixed: edge.has('>') }
   }))
@@ -53,8 +56,8 @@ test "an edge that's the only way back points back" {
 }
 
 test "with no edges, each node is a zone" {
-  expect graph_of(0, []).plan_site() == SitePlan { directions: [], zones: [] }
-  expect graph_of(2, []).plan_site() == SitePlan { directions: [], zones: [[0], [1]] }
+  expect Graph.new(0, []).plan_site() == SitePlan { directions: [], zones: [] }
+  expect Graph.new(2, []).plan_site() == SitePlan { directions: [], zones: [[0], [1]] }
 }
 
 test "each unused node is a zone, in its place among the others" {
@@ -64,7 +67,7 @@ test "each unused node is a zone, in its place among the others" {
 }
 
 test "unused nodes between a grid's own don't change its directions" {
-  plain = graph_of(100, grid(10, 10))
+  plain = Graph.new(100, grid(10, 10))
   sparse = spaced_out(plain, 7)
   plan = sparse.plan_site()
   expect sparse.node_count == 700 and plan.zones.size == 601
@@ -76,7 +79,7 @@ test "a ring goes the way of its fixed edge, though that's the long way from ent
   var piece = ring(20)
   piece[0] = Edge.fixed(1, 0)
   door = Edge.fixed(1, 0)
-  graph = graph_of(200, in_a_row(10, piece, [door]))
+  graph = Graph.new(200, in_a_row(10, piece, [door]))
   plan = graph.plan_site()
   backward = ring(20).map(edge => Edge.fixed(edge.to, edge.from))
   expect carried_out(graph, plan).edges == in_a_row(10, backward, [door])
@@ -84,7 +87,7 @@ test "a ring goes the way of its fixed edge, though that's the long way from ent
 }
 
 test "a site whose plan has been carried out gets the same plan again" {
-  graph = graph_of(101, grid(10, 10) + [Edge.free(0, 100)])
+  graph = Graph.new(101, grid(10, 10) + [Edge.free(0, 100)])
   plan = graph.plan_site()
   expect plan.directions.map(direction => direction is :two_way)
     == List.filled_by(181, i => i == 180)
@@ -112,26 +115,19 @@ fn check_against_the_model(graph: Graph) {
   expect can_keep_reachable(graph) == (plan.zones.size <= 1 and not plan.directions.has(:two_way))
 }
 
-fn can_keep_reachable(graph: Graph) -> Bool {
-  _ = graph.keep_reachable() catch _ { return false }
-  true
-}
-
 test "every site of three nodes and up to three edges" {
-  model.each_graph(3, 3, graph => check_against_the_model(graph))
+  each_graph(3, 3, graph => check_against_the_model(graph))
 }
 
 test "small random sites" (seed: u32) {
   var rng = random.new(seed)
-  check_against_the_model(model.random_graph(edit rng, 1 + rng.below(6), rng.below(11)))
+  check_against_the_model(random_graph(edit rng, 1 + rng.below(6), rng.below(11)))
 }
 
 test "sparse random sites, with many zones and dead ends" {
   var rng = random.new(1)
   for _ in 0..300 {
     node_count = 4 + rng.below(12)
-    check_against_the_model(
-      model.random_graph(edit rng, node_count, node_count + rng.below(node_count))
-    )
+    check_against_the_model(random_graph(edit rng, node_count, node_count + rng.below(node_count)))
   }
 }

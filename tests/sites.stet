@@ -1,29 +1,7 @@
-// Sample sites, and a measure of their trips, for the tests and the scripts.
-import orient { Edge, Graph, SitePlan }
+// Builds towns, buildings and rows of halls, which README.md describes.
+import orient { Edge }
 import random
-
-pub fn graph_of(take edges: List<Edge>) -> Graph {
-  var node_count = 0
-  for edge in edges { node_count = max(node_count, max(edge.from, edge.to) + 1) }
-  Graph.new(node_count, edges) catch e { panic("{e}") }
-}
-
-pub fn grid(width: Int, length: Int) -> List<Edge> {
-  var edges = List<Edge>()
-  for node in 0..width * length {
-    if node % width > 0 { edges.push(Edge.free(node - 1, node)) }
-    if node >= width { edges.push(Edge.free(node - width, node)) }
-  }
-
-  edges
-}
-
-pub fn ring(size: Size) -> List<Edge> { List.filled_by(size, i => Edge.free(i, (i + 1) % size)) }
-
-// A ring, and a hub that's joined to all of it.
-pub fn wheel(size: Size) -> List<Edge> {
-  ring(size) + List.filled_by(size, i => Edge.free(i, size))
-}
+import ./graphs { either_way, graph_of, grid }
 
 // A square grid with a tenth of its edges removed, a tenth of the rest fixed, and some dead ends.
 pub fn town(width: Int, dead_ends: Int, edit rng: random.Rng) -> List<Edge> {
@@ -90,83 +68,4 @@ pub fn irregular_halls(edit rng: random.Rng) -> List<Edge> {
 // Small sites are quicker to check, and leave a plan less room.
 fn mostly_small(low: Int, high: Int, edit rng: random.Rng) -> Int {
   min(rng.between(low, high), rng.between(low, high))
-}
-
-fn either_way(edge: Edge, edit rng: random.Rng) -> Edge {
-  if edge.is_fixed or rng.below(2) == 0 { edge } else { Edge.free(edge.to, edge.from) }
-}
-
-// The same site, with its nodes numbered and its edges ordered and written at random.
-pub fn shuffled(graph: Graph, edit rng: random.Rng) -> Graph {
-  var numbers = List.filled_by(graph.node_count, node => node)
-  rng.shuffle(edit numbers)
-  var edges = graph.edges.map(edge => {
-    either_way(Edge { ..edge, from: numbers[edge.from], to: numbers[edge.to] }, edit rng)
-  })
-
-  rng.shuffle(edit edges)
-  graph_of(edges)
-}
-
-// The same site, on nodes 0, `step`, twice that and so on. The nodes between them are unused.
-pub fn spaced_out(graph: Graph, step: Int) -> Graph {
-  edges = graph.edges.map(edge => Edge { ..edge, from: edge.from * step, to: edge.to * step })
-  Graph.new(graph.node_count * step, edges) catch e { panic("{e}") }
-}
-
-// The site after the plan has been carried out.
-pub fn carried_out(graph: Graph, plan: SitePlan) -> Graph {
-  graph_of(List.filled_by(graph.edges.size, index => match plan.directions[index] {
-    :one_way(arc) => Edge.fixed(arc.from, arc.to)
-    :two_way => graph.edges[index]
-  }))
-}
-
-pub data Trips { count: Int = 0, total: Int = 0, longest: Int = 0 }
-
-pub fn Trips.mean(self) -> F64 { F64(@total) / F64(@count) }
-
-// Measures the trips from every node, or with a larger step, from a sample of them.
-pub fn trips(graph: Graph, step: Int = 1) -> Trips {
-  var exits = List.filled(graph.node_count, List<Int>())
-  for edge in graph.edges {
-    exits[edge.from].push(edge.to)
-    if not edge.is_fixed { exits[edge.to].push(edge.from) }
-  }
-
-  var all = Trips {}
-  for start in 0..graph.node_count by step {
-    var is_reached = List.filled(graph.node_count, false), queue = Deque<(Int, Int)>()
-    is_reached[start] = true
-    queue.push_back((start, 0))
-    while queue.pop_front() is some((node, length)) {
-      all.count += Int(node != start)
-      all.total += length
-      all.longest = max(all.longest, length)
-      for next in exits[node] {
-        if is_reached[next] { continue }
-        is_reached[next] = true
-        queue.push_back((next, length + 1))
-      }
-    }
-  }
-
-  all
-}
-
-// How many times longer the trips are in the plan than today.
-pub data Growth { mean: F64, longest: F64 }
-
-pub fn growth(graph: Graph, step: Int = 1) -> Growth {
-  today = trips(graph, step)
-  planned = trips(carried_out(graph, graph.plan_site()), step)
-  if planned.count != today.count { panic("the plan lost a route") }
-  Growth { mean: planned.mean() / today.mean(), longest: F64(planned.longest) / F64(today.longest) }
-}
-
-// The same, for the trips from about 50 nodes. They're at different places in each floor or hall.
-pub fn sampled_growth(graph: Graph) -> Growth {
-  var step = graph.node_count.ceil_div(50)
-  while step.gcd(graph.node_count) > 1 { step += 1 }
-  growth(graph, step)
 }

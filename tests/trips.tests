@@ -1,6 +1,8 @@
 import orient { Edge }
 import random
-import ./sites { carried_out, graph_of, grid, growth, shuffled, town, trips, wheel }
+import ./graphs { graph_of, grid, shuffled, wheel }
+import ./sites { town }
+import ./trip_lengths { carried_out, growth, trips }
 
 test "the measure finds the long trips that the reachability goal leaves on a 20 by 20 grid" {
   graph = graph_of(grid(20, 20))
