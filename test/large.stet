@@ -1,9 +1,10 @@
-// Runs both goals on large graphs of awkward shapes, and fails if an answer is wrong or slow. An
-// argument sets the rough number of edges.
+// Runs `keep_reachable` and the load calls on large graphs of awkward shapes, and fails if an
+// answer is wrong or slow. An argument sets the rough number of edges.
 import orient { Edge, Graph }
 import random
 import ../tests/graphs { graph_of, grid, ring }
 import ../tests/refusals { can_keep_reachable, overload_of }
+import ./timing { Fault, on_time, size_argument, timed }
 
 const default_edge_count = 1_000_000
 
@@ -159,8 +160,8 @@ fn sample(shape: Shape, size: Size) -> Sample {
 fn rewritten(graph: Graph, edit rng: random.Rng) -> Graph {
   distances = distances_from(graph, rng.below(graph.node_count))
   graph_of(graph.edges.map(edge => {
-    is_away = not edge.is_fixed and distances[edge.from] < distances[edge.to]
-    if is_away { Edge.free(edge.to, edge.from) } else { edge }
+    points_outward = not edge.is_fixed and distances[edge.from] < distances[edge.to]
+    if points_outward { Edge.free(edge.to, edge.from) } else { edge }
   }))
 }
 
@@ -200,15 +201,8 @@ fn holiday_in(graph: Graph, percent: Int, edit rng: random.Rng) -> Holiday {
   }
 }
 
-fn is_covered(holiday: Holiday) -> Bool {
-  loads = holiday.graph.spread_load_while_away(holiday.away).loads catch _ { return false }
-  holiday.away.all(node => loads[node] == 0) and loads.sum() == holiday.graph.edges.size
-}
-
-fn time_of(work: fn()) -> Duration {
-  start = Clock.monotonic()
-  work()
-  Clock.monotonic() - start
+fn loads_while_away(graph: Graph, away: [Int]) -> List<Int>? {
+  graph.spread_load_while_away(away).loads catch _ { return none }
 }
 
 // The time that it takes to sort as many random numbers as the graph has edges. Limits are counted
@@ -216,77 +210,63 @@ fn time_of(work: fn()) -> Duration {
 fn time_of_a_sort(graph: Graph) -> Duration {
   var rng = random.new(7)
   var numbers = List.filled_by(graph.edges.size, _ => rng.below(1 << 32))
-  time = time_of(() => numbers.sort())
+  time = timed(() => numbers.sort()).time
   if not numbers.is_sorted() { panic("the numbers have just been sorted") }
   time
 }
 
-// Other work on the machine can hold up a call, so one that seems slow is tried again.
-const tries = 3
+fn within_sorts<T: Owned>(title: Str, graph: Graph, max_sorts: Int, call: fn(Graph) -> T) -> T {
+  on_time(title, () => time_of_a_sort(graph) * max_sorts, () => call(graph))
+}
 
-fn is_fast(title: Str, graph: Graph, max_sorts: Int, call: fn()) -> Bool {
-  for _ in 0..tries {
-    limit = time_of_a_sort(graph) * max_sorts
-    time = time_of(call)
-    Console.print("  {title} in {time.ms()} ms, with {limit.ms()} ms allowed")
-    if time <= limit { return true }
+fn check_answers(title: Str, expected: Sample) {
+  graph = expected.graph
+  if can_keep_reachable(graph) != expected.can_keep_reachable {
+    fail Fault.wrong("{title}, reachability")
   }
 
-  false
-}
-
-fn is_on_time(shape: Shape, graph: Graph, edit rng: random.Rng) -> Bool {
-  inward = rewritten(graph, edit rng)
-  is_fast("reachability", graph, reachability_sorts, () => { _ = can_keep_reachable(graph) })
-    and is_fast("loads", graph, shape.load_sorts, () => { _ = graph.spread_load() })
-    and is_fast("loads, rewritten,", inward, rewritten_load_sorts, () => {
-      _ = inward.spread_load()
-    })
-}
-
-fn is_covered_on_time(holiday: Holiday) -> Bool {
-  var is_answered = false
-  title = "loads, with {holiday.away.size} away,"
-  is_fast(title, holiday.graph, away_load_sorts, () => { is_answered = is_covered(holiday) })
-    and is_answered
-}
-
-fn is_right(expected: Sample) -> Bool {
-  graph = expected.graph
   busiest = graph.spread_load().loads.max() else panic("every sample has nodes")
-  can_keep_reachable(graph) == expected.can_keep_reachable
-    and (expected.busiest is none or expected.busiest == busiest)
-    and overload_of(graph, busiest) is none
-    and overload_of(graph, busiest - 1) is not none
+  if expected.busiest is some(lowest) and busiest != lowest {
+    fail Fault.wrong("{title} has a top load of {busiest}, and should have {lowest}")
+  }
+
+  if overload_of(graph, busiest) is not none {
+    fail Fault.wrong("{title} is refused its top load as a limit")
+  }
+
+  if overload_of(graph, busiest - 1) is none {
+    fail Fault.wrong("{title} meets a limit below its top load")
+  }
+}
+
+fn check_speed(shape: Shape, graph: Graph, edit rng: random.Rng) {
+  title = shape.name
+  inward = rewritten(graph, edit rng)
+  _ = within_sorts("{title}, reachability", graph, reachability_sorts, can_keep_reachable)
+  _ = within_sorts("{title}, loads", graph, shape.load_sorts, Graph.spread_load)
+  _ = within_sorts("{title}, loads, rewritten", inward, rewritten_load_sorts, Graph.spread_load)
+}
+
+fn check_cover(shape: Shape, holiday: Holiday) {
+  Holiday { graph, away } = holiday
+  title = "{shape.name}, loads with {away.size} away"
+  loads = within_sorts(title, graph, away_load_sorts, chores => loads_while_away(chores, away))
+    else fail Fault.wrong("{title} are refused")
+  if away.any(node => loads[node] != 0) { fail Fault.wrong("{title} give one of them an edge") }
+  if loads.sum() != graph.edges.size { fail Fault.wrong("{title} don't add up to the edges") }
 }
 
 fn main() -> u8 {
-  size = match Env.args() {
-    [] => default_edge_count
-    [arg] => arg.to_int() else return 2
-    else => return 2
-  }
-
+  size = size_argument(default_edge_count) else return 2
   var rng = random.new(7), away_rng = random.new(7)
   for shape in Shape.all {
     expected = sample(shape, size)
     graph = expected.graph
     Console.print("{shape.name}: {graph.edges.size} edges")
-    if not is_right(expected) {
-      Log.line("an answer for {shape.name} is wrong")
-      return 1
-    }
-
-    if not is_on_time(shape, graph, edit rng) {
-      Log.line("a call on {shape.name} is too slow")
-      return 1
-    }
-
+    check_answers(shape.name, expected)
+    check_speed(shape, graph, edit rng)
     for percent in away_percents {
-      if not is_covered_on_time(holiday_in(graph, percent, edit away_rng)) {
-        Log.line("the spread of {shape.name} with {percent}% away is wrong or too slow")
-        return 1
-      }
+      check_cover(shape, holiday_in(graph, percent, edit away_rng))
     }
   }
 

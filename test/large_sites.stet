@@ -5,6 +5,7 @@ import random
 import ../tests/graphs { graph_of, grid, ring, shuffled, wheel }
 import ../tests/sites { town }
 import ../tests/trip_lengths { carried_out, trips }
+import ./timing { Fault, on_time, size_argument }
 
 const default_edge_count = 100_000
 
@@ -32,41 +33,27 @@ fn edges_of(shape: Shape, size: Size, edit rng: random.Rng) -> List<Edge> {
   }
 }
 
-fn is_planned_well(title: Str, graph: Graph, max_growth: F64, limit: Duration) -> Bool {
-  start = Clock.monotonic()
-  plan = graph.plan_site()
-  time = Clock.monotonic() - start
+fn check_plan(title: Str, graph: Graph, max_growth: F64, limit: Duration) {
+  // This limit is promised for every call, so a slow one doesn't get another try.
+  plan = on_time(title, () => limit, () => graph.plan_site(), tries: 1)
 
   step = graph.node_count.ceil_div(starts_measured)
   today = trips(graph, step)
   planned = trips(carried_out(graph, plan), step)
+  if planned.count != today.count { fail Fault.wrong("{title}: the plan loses a route") }
+
   growth = planned.mean() / today.mean()
-  Console.print(
-    "{title}: {graph.edges.size} edges in {time.ms()} ms, mean trip x{growth.to_fixed(2)}"
-  )
-  time <= limit and planned.count == today.count and growth <= max_growth
+  Console.print("  {graph.edges.size} edges, mean trip x{growth.to_fixed(2)}")
+  if growth > max_growth { fail Fault.wrong("{title}: the mean trip is too long") }
 }
 
 fn main() -> u8 {
-  size = match Env.args() {
-    [] => default_edge_count
-    [arg] => arg.to_int() else return 2
-    else => return 2
-  }
-
+  size = size_argument(default_edge_count) else return 2
   var rng = random.new(7)
   for shape in Shape.all {
     in_order = graph_of(edges_of(shape, size, edit rng))
     for (order, graph) in [("in order", in_order), ("shuffled", shuffled(in_order, edit rng))] {
-      if not is_planned_well(
-        "{shape.name}, {order}",
-        graph,
-        shape.max_growth,
-        time_per_edge * size,
-      ) {
-        Log.line("the plan for {shape.name} is wrong or slow")
-        return 1
-      }
+      check_plan("{shape.name}, {order}", graph, shape.max_growth, time_per_edge * size)
     }
   }
 
