@@ -2,8 +2,9 @@
 // answer is wrong or slow. An argument sets the rough number of edges.
 import orient { Edge, Graph }
 import random
-import ../tests/graphs { graph_of, grid, ring }
+import ../tests/graphs { graph_of }
 import ../tests/refusals { can_keep_reachable, overload_of }
+import ./shapes
 import ./timing { Fault, on_time, size_argument, timed }
 
 const default_edge_count = 1_000_000
@@ -18,140 +19,47 @@ const away_load_sorts = 400
 // Each shape is also spread with a few of its nodes away, and with half of them.
 const away_percents = [1, 50]
 
-table Shape | load_sorts: Int {
-  ring      | 250
-  random    | 250
-  grid      | 300
-  hubs      | 100
-  skewed    | 300
-  clique    | 60
-  comb      | 60
-  corridor  | 60
-  tails     | 130
-  stairs    | 500
-  funnel    | 150
-  cable     | 200
+table Shape | load_sorts: Int | can_keep_reachable: Bool {
+  ring      | 250             | true
+  random    | 250             | true
+  grid      | 300             | true
+  hubs      | 100             | true
+  skewed    | 300             | true
+  clique    | 60              | true
+  comb      | 60              | false
+  corridor  | 60              | true
+  tails     | 130             | false
+  stairs    | 500             | true
+  funnel    | 150             | true
+  cable     | 200             | true
 }
 
-// `busiest` is the lowest possible top load, where that's known.
-data Sample { graph: Graph, can_keep_reachable: Bool, busiest: Int? = none }
-
-fn sample(shape: Shape, size: Size) -> Sample {
+fn edges_of(shape: Shape, size: Size) -> List<Edge> {
   var rng = random.new(7)
-  side = size.isqrt()
   match shape {
-    // As deep as a search can go, with each edge written either way.
-    :ring => {
-      edges =
-        ring(size).map(edge => if rng.below(2) == 0 { edge } else { Edge.free(edge.to, edge.from) })
-      Sample { graph: graph_of(edges), can_keep_reachable: true, busiest: 1 }
-    }
-    :random => {
-      n = size / 4
-      extra = List.filled_by(3 * n, _ => Edge {
-        from: rng.below(n),
-        to: rng.below(n),
-        is_fixed: rng.below(4) == 0,
-      })
+    :ring => shapes.mixed_ring(size, edit rng)
+    :random => shapes.crossed_ring(size, edit rng)
+    :grid => shapes.mixed_grid(size, edit rng)
+    :hubs => shapes.hubs(size)
+    :skewed => shapes.skewed(size, edit rng)
+    :clique => shapes.clique(size)
+    :comb => shapes.comb(size)
+    :corridor => shapes.corridor(size)
+    :tails => shapes.tails(size, edit rng)
+    :stairs => shapes.stairs(size)
+    :funnel => shapes.funnel(size)
+    :cable => shapes.cable(size)
+  }
+}
 
-      Sample { graph: graph_of(ring(n) + extra), can_keep_reachable: true }
-    }
-    :grid => {
-      width = (size / 2).isqrt()
-      edges = grid(width, width)
-        .map(edge => if rng.below(2) == 0 { edge } else { Edge.free(edge.to, edge.from) })
-      Sample { graph: graph_of(edges), can_keep_reachable: true, busiest: 2 }
-    }
-    // Two nodes start with all the load.
-    :hubs => Sample {
-      graph: graph_of(List.filled_by(size, i => Edge.free(2 + i / 2, i % 2))),
-      can_keep_reachable: true,
-      busiest: 2,
-    }
-    // Low-numbered nodes have far more edges, so the loads end up at many levels.
-    :skewed => {
-      n = size / 8
-      extra = List.filled_by(
-        7 * n,
-        _ => Edge.free(
-          rng.below(1 + rng.below(1 + rng.below(n))),
-          rng.below(1 + rng.below(1 + rng.below(n))),
-        ),
-      )
-      Sample { graph: graph_of(ring(n) + extra), can_keep_reachable: true }
-    }
-    :clique => {
-      var edges = List<Edge>()
-      for b in 0..side {
-        for a in 0..b { edges.push(Edge.free(a, b)) }
-      }
-
-      Sample { graph: graph_of(edges), can_keep_reachable: true, busiest: side / 2 }
-    }
-    // Paths of every length, each of which has to be reversed from end to end.
-    :comb => {
-      var edges = List<Edge>(), first = 0
-      for length in 1..side {
-        for node in first..first + length { edges.push(Edge.free(node, node + 1)) }
-        edges.push(Edge.fixed(first, first + length))
-        first += length + 1
-      }
-
-      Sample { graph: graph_of(edges), can_keep_reachable: false, busiest: 1 }
-    }
-    // A long strip, with extra load to carry along it.
-    :corridor => {
-      width = side / 8
-      length = size / (2 * width)
-      last = width * length - 1
-      extra = List.filled_by(length, i => Edge.fixed(0, last - i % (width * width)))
-      Sample { graph: graph_of(grid(width, length) + extra), can_keep_reachable: true }
-    }
-    // Busy nodes at the ends of tails of every length, and room only in the tangle that those hang
-    // from. A search from the busy nodes fills the tangle from the shortest tails alone.
-    :tails => {
-      core = size / 4
-      var edges = List.filled_by(3 * core / 2, _ => Edge.free(rng.below(core), rng.below(core)))
-      var next = core
-      for length in 1..side {
-        var previous = rng.below(core)
-        for _ in 0..length {
-          edges.extend([Edge.free(previous, next), Edge.fixed(0, next)])
-          previous = next
-          next += 1
-        }
-
-        edges.push(Edge.fixed(0, previous))
-      }
-
-      Sample { graph: graph_of(edges), can_keep_reachable: false, busiest: 2 }
-    }
-    // A chain of thick links, whose nodes get busier along it.
-    :stairs => {
-      var edges = List<Edge>()
-      for node in 1..side {
-        edges.extend(List.filled(node + 1, Edge.free(node - 1, node)))
-      }
-
-      Sample { graph: graph_of(edges), can_keep_reachable: true }
-    }
-    // A grid whose edges are all written toward the middle. The shortest paths to its rim get in
-    // each other's way, though there's room for many longer ones.
-    :funnel => {
-      width = (size / 2).isqrt()
-      edges = grid(width, width).map(edge => {
-        place = if edge.to == edge.from + 1 { edge.to % width } else { edge.to / width }
-        if place < width / 2 { edge } else { Edge.free(edge.to, edge.from) }
-      })
-
-      Sample { graph: graph_of(edges), can_keep_reachable: true, busiest: 2 }
-    }
-    // A chain of equally thick links, all written the same way.
-    :cable => Sample {
-      graph: graph_of(List.filled_by(side * side, i => Edge.free(i / side, i / side + 1))),
-      can_keep_reachable: true,
-      busiest: side,
-    }
+// The lowest possible top load, where that's known.
+fn lowest_top_load(shape: Shape, size: Size) -> Int? {
+  match shape {
+    :ring | :comb => 1
+    :grid | :hubs | :tails | :funnel => 2
+    :clique => size.isqrt() / 2
+    :cable => size.isqrt()
+    :random | :skewed | :corridor | :stairs => none
   }
 }
 
@@ -219,14 +127,14 @@ fn within_sorts<T: Owned>(title: Str, graph: Graph, max_sorts: Int, call: fn(Gra
   on_time(title, () => time_of_a_sort(graph) * max_sorts, () => call(graph))
 }
 
-fn check_answers(title: Str, expected: Sample) {
-  graph = expected.graph
-  if can_keep_reachable(graph) != expected.can_keep_reachable {
+fn check_answers(shape: Shape, size: Size, graph: Graph) {
+  title = shape.name
+  if can_keep_reachable(graph) != shape.can_keep_reachable {
     fail Fault.wrong("{title}, reachability")
   }
 
-  busiest = graph.spread_load().loads.max() else panic("every sample has nodes")
-  if expected.busiest is some(lowest) and busiest != lowest {
+  busiest = graph.spread_load().loads.max() else panic("every shape has nodes")
+  if lowest_top_load(shape, size) is some(lowest) and busiest != lowest {
     fail Fault.wrong("{title} has a top load of {busiest}, and should have {lowest}")
   }
 
@@ -260,10 +168,9 @@ fn main() -> u8 {
   size = size_argument(default_edge_count) else return 2
   var rng = random.new(7), away_rng = random.new(7)
   for shape in Shape.all {
-    expected = sample(shape, size)
-    graph = expected.graph
+    graph = graph_of(edges_of(shape, size))
     Console.print("{shape.name}: {graph.edges.size} edges")
-    check_answers(shape.name, expected)
+    check_answers(shape, size, graph)
     check_speed(shape, graph, edit rng)
     for percent in away_percents {
       check_cover(shape, holiday_in(graph, percent, edit away_rng))
