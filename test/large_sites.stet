@@ -2,6 +2,7 @@
 // edges.
 import orient { Edge, Graph }
 import random
+import ../tests/bounds
 import ../tests/graphs { graph_of, grid, ring, shuffled, wheel }
 import ../tests/sites { town }
 import ../tests/trip_lengths { carried_out, trips }
@@ -14,13 +15,12 @@ const time_per_edge = 100us
 
 const starts_measured = 40
 
-// A one-way ring doubles the mean trip, whatever the plan.
 table Shape | max_growth: F64 {
-  grid      | 1.5
-  town      | 1.5
-  ring      | 2.0
-  path      | 1.0
-  wheel     | 1.6
+  grid      | bounds.grid
+  town      | bounds.town
+  ring      | bounds.ring
+  path      | bounds.path
+  wheel     | bounds.wheel
 }
 
 fn edges_of(shape: Shape, size: Size, edit rng: random.Rng) -> List<Edge> {

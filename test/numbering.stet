@@ -1,6 +1,7 @@
 // Fails if the way that a site is numbered makes its plan wrong or slow.
 import orient { Edge, Graph }
 import random
+import ../tests/bounds
 import ../tests/graphs { graph_of, grid, ring, shuffled, spaced_out, wheel }
 import ../tests/sites { town }
 import ../tests/trip_lengths { trips }
@@ -27,7 +28,10 @@ fn check_grid_among(node_count: Int) {
 
   planned = trips(graph_of(one_way))
   if planned.count != 100 * 99 { fail Fault.wrong("{title} loses a route") }
-  if planned.mean() > 10.0 or planned.longest > 27 { fail Fault.wrong("{title} has long trips") }
+  if planned.mean() > bounds.smallest_grid_mean or planned.longest > bounds.smallest_grid_longest {
+    fail Fault.wrong("{title} has long trips")
+  }
+
   check_speed(title, graph, () => time_per_node * node_count)
 }
 

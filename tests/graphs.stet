@@ -73,6 +73,12 @@ pub fn shuffled(graph: Graph, edit rng: random.Rng) -> Graph {
   graph_of(edges)
 }
 
+// The graph of these edges in order, and then that many shuffles of it.
+pub fn numberings(edges: [Edge], edit rng: random.Rng, shuffles: Size = 1) -> List<Graph> {
+  in_order = graph_of(edges)
+  [in_order] + List.filled_by(shuffles, _ => shuffled(in_order, edit rng))
+}
+
 // The same graph, on nodes 0, `step`, twice that and so on. The nodes between them are unused.
 pub fn spaced_out(graph: Graph, step: Int) -> Graph {
   edges = graph.edges.map(edge => Edge { ..edge, from: edge.from * step, to: edge.to * step })

@@ -43,6 +43,11 @@ pub fn halls(count: Int, width: Int) -> List<Edge> {
   in_a_row(count, grid(width, width), [Edge.fixed(width * width - 1, 0)])
 }
 
+// Any town of that width that short trips are promised for.
+pub fn random_town(width: Int, edit rng: random.Rng) -> List<Edge> {
+  town(width, rng.between(20, 30), edit rng)
+}
+
 // Any building that short trips are promised for, with more staircases at random places.
 pub fn random_building(more_staircases: Int, edit rng: random.Rng) -> List<Edge> {
   floors = mostly_small(5, 40, edit rng)

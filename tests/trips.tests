@@ -1,7 +1,8 @@
 import orient { Edge }
 import random
-import ./graphs { graph_of, grid, shuffled, wheel }
-import ./sites { town }
+import ./bounds
+import ./graphs { graph_of, grid, numberings, shuffled, wheel }
+import ./sites { random_town, town }
 import ./trip_lengths { carried_out, growth, trips }
 
 test "the measure finds the long trips that the reachability goal leaves on a 20 by 20 grid" {
@@ -18,7 +19,9 @@ test "a 10 by 10 grid is all one-way, with short trips" {
   expect plan.directions.size == 180 and not plan.directions.has(:two_way)
   expect plan.zones.size == 1
   planned = trips(carried_out(graph, plan))
-  expect planned.count == 100 * 99 and planned.mean() <= 10.0 and planned.longest <= 27
+  expect planned.count == 100 * 99
+  expect planned.mean() <= bounds.smallest_grid_mean
+    and planned.longest <= bounds.smallest_grid_longest
 }
 
 test "just a grid's 15 dead ends stay two-way" {
@@ -31,22 +34,22 @@ test "just a grid's 15 dead ends stay two-way" {
 test "a square grid's trips grow by at most half, however it's written" {
   width = each(10..=30)
   var rng = random.new(width)
-  in_order = graph_of(grid(width, width))
-  grown = growth(each(in_order, shuffled(in_order, edit rng)))
-  expect grown.mean <= 1.5 and grown.longest <= 1.5
+  edges = grid(width, width)
+  grown = growth(each(numberings(edges, edit rng)))
+  expect grown.mean <= bounds.grid and grown.longest <= bounds.grid
 }
 
 test "the smallest grid, which has the least room to spare, in many numberings" (seed: u32) {
   var rng = random.new(seed)
   grown = growth(shuffled(graph_of(grid(10, 10)), edit rng))
-  expect grown.mean <= 1.5 and grown.longest <= 1.5
+  expect grown.mean <= bounds.grid and grown.longest <= bounds.grid
 }
 
 test "a town's mean trip grows by at most half, however it's written" {
   width = each(20..=30)
   var rng = random.new(width)
-  in_order = graph_of(town(width, rng.between(20, 30), edit rng))
-  expect growth(each(in_order, shuffled(in_order, edit rng))).mean <= 1.5
+  edges = random_town(width, edit rng)
+  expect growth(each(numberings(edges, edit rng))).mean <= bounds.town
 }
 
 test "detours are small on other shapes too" {
@@ -57,21 +60,19 @@ test "detours are small on other shapes too" {
     .map(edge => Edge.free(edge.from, edge.to + 15))
   edges = each(grid(2, 100), grid(5, 60), bricks, grid(15, 15) + diagonals)
   var rng = random.new(1)
-  expect growth(shuffled(graph_of(edges), edit rng)).mean <= 1.5
+  expect growth(shuffled(graph_of(edges), edit rng)).mean <= bounds.grid
 }
 
-// With its spokes in and out by turns, a wheel's mean trip would grow by half, and its longest
-// would double.
 test "nobody is sent far around a wheel's rim" {
   grown = growth(graph_of(wheel(200)))
-  expect grown.mean <= 1.6 and grown.longest <= 4.0
+  expect grown.mean <= bounds.wheel and grown.longest <= bounds.wheel_longest
 }
 
 test "every piece of a site gets short trips" {
   far = grid(10, 10).map(edge => Edge.free(100 + edge.from, 100 + edge.to))
   link: List<Edge> = each([], [Edge.fixed(99, 100)], [Edge.free(99, 100)])
   grown = growth(graph_of(grid(10, 10) + far + link))
-  expect grown.mean <= 1.5 and grown.longest <= 1.5
+  expect grown.mean <= bounds.grid and grown.longest <= bounds.grid
 }
 
 test "the same graph always gets the same plan" {
