@@ -173,7 +173,7 @@ A *trip* is the fewest edges from one node to another. **A plan's trips are shor
 - *Halls* are square grids in a row, with a fixed edge from each one's last corner to the next one's first.
 - A *town* is a grid with a random tenth of its edges removed, a tenth of the rest fixed, and 20 to 30 dead ends added.
 
-The tests hold these shapes to a bound, in order and *shuffled*, which is numbered, ordered and written at random. Each figure is how many times longer the mean trip is than today's, and the worst is from the programs in slow/.
+The tests hold these shapes to a bound, in order and *shuffled*, which is numbered, ordered and written at random. Each figure is how many times longer the mean trip is than today's, and the worst is from slow/trips.stet.
 
 | Site | Bound | Worst found | Plans tried |
 |-|-|-|-|
@@ -184,7 +184,7 @@ The tests hold these shapes to a bound, in order and *shuffled*, which is number
 
 A grid's longest trip is held to 1.5 times too. In 60,000 more shuffles of the 10 by 10 grid, the mean grew at most 1.24 times, and the longest 1.28.
 
-**There's no bound for every graph.** These are the worst that slow/detours.stet finds among those shapes' relatives:
+**There's no bound for every graph.** These are the worst that slow/trips.stet finds among those shapes' relatives:
 
 | Site | Worst found | Plans tried |
 |-|-|-|

@@ -1,7 +1,7 @@
 // The traffic simulation's tuned numbers and formulas, and the schedule that follows from them.
 //
 // They were tuned on grids, towns, buildings, wheels and random graphs. A poor choice may only
-// spoil one plan in thousands, so run the programs in slow/ after changing anything in this file.
+// spoil one plan in thousands, so run slow/trips.stet after changing anything in this file.
 part of traffic
 
 // Roughly the first round's toll for going against the busiest edge, where an edge itself costs 1.
