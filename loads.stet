@@ -2,8 +2,8 @@
 // point to it, whether their edges are free or fixed.
 part of orient
 
-import ./search/crowd
-import ./search/path_reversal
+import ./search/loads/crowd
+import ./search/loads/path_reversal
 
 // An arc for each edge, and the load of each node.
 pub data Spread { arcs: List<Arc>, loads: List<Int> }

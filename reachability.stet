@@ -1,7 +1,7 @@
 // The first goal: everyone can still get everywhere.
 part of orient
 
-import ./search/one_way
+import ./search/reachability/one_way
 
 // Why no choice of directions lets everyone get everywhere. Nodes are listed in rising order.
 pub type Obstacle = bridge(Bridge) | no_way_out(List<Int>)

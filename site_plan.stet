@@ -10,10 +10,10 @@
 // So a poor proposal can make trips long, but can't break any of the plan's rules.
 part of orient
 
-import ./search/traffic
-import ./search/within_zones
-import ./search/zones { Zones }
-import ./search/zoning
+import ./search/site_plan/traffic
+import ./search/site_plan/within_zones
+import ./search/site_plan/zones { Zones }
+import ./search/site_plan/zoning
 
 // What a site plan does with an edge.
 pub type Direction = one_way(Arc) | two_way

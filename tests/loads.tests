@@ -66,7 +66,7 @@ test "in larger random graphs, no path is left that would help" (seed: u32) {
   check_no_path_helps(random_graph(edit rng, node_count, rng.below(6 * node_count)))
 }
 
-// Load has far to go along these, so many of them last into the rounds that take detours.
+// Load has far to go along these, so many of them last into the rounds that take long paths.
 test "in thick chains, no path is left that would help" (seed: u32) {
   var rng = random.new(seed), edges = List<Edge>()
   (length, thickness) = (20 + rng.below(20), 20 + rng.below(20))

@@ -1,7 +1,7 @@
 // A site's zones. Two nodes share a zone just when each can reach the other.
 
-import ../orient { Edge, Graph, are_listed, labels_give_zones }
-import ./links { Links }
+import ../../orient { Edge, Graph, are_listed, labels_give_zones }
+import ../links { Links }
 import ./zoning
 
 pub type Zones {

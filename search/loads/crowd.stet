@@ -1,7 +1,7 @@
 // Finds all the nodes that one node could pass load to, by a breadth-first search.
 
-import ../orient { Arc, Graph, members, passing_goes_on, passing_starts, passing_stays_inside }
-import ./links { Links, has_link }
+import ../../orient { Arc, Graph, members, passing_goes_on, passing_starts, passing_stays_inside }
+import ../links { Links, has_link }
 
 // Returns those nodes in rising order, with the giver among them.
 pub fn search(links: Links, arcs: [Arc], giver: Int) -> List<Int> {

@@ -16,10 +16,10 @@
 part network, tuning, turning
 
 import random
-import ../orient { Arc, Edge, Graph }
+import ../../orient { Arc, Edge, Graph }
 import ./cheapest { Toll }
 import ./compact
-import ./links { Links }
+import ../links { Links }
 import ./zones { Zones }
 
 // How many people have lately gone the way that an edge is written, and how many the other way.

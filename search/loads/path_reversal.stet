@@ -8,20 +8,20 @@
 // to pass its load, and a light part. No edge between those needs to turn again, so each part is
 // evened out by itself, with half the range of loads.
 
-part detours, proofs/trades, proofs/rounds, proofs/bands
+part long_paths, proofs/trades, proofs/rounds, proofs/bands
 
-import ../orient { Arc, Graph, Spread, load }
-import ./links { Link, Links, has_link }
+import ../../orient { Arc, Graph, Spread, load }
+import ../links { Link, Links, has_link }
 
 // A distance is a number of edges, or one of these.
 const not_in_group = -2
 const unreached = -1
 
 // Shortest paths can get in each other's way, so that each round moves almost nothing. A split that
-// lasts into these rounds therefore takes detours too. Most are over sooner. A detour can open new
-// short paths, so the later rounds do without, which keeps Dinic's bound on their number.
-const first_detour_round = 8
-const last_detour_round = 64
+// lasts into these rounds therefore takes long paths too. Most are over sooner. A long path can
+// open new short ones, so the later rounds do without, which keeps Dinic's bound on their number.
+const first_long_path_round = 8
+const last_long_path_round = 64
 
 // A round searches from the nodes that are above the target, or from those that are below it. The
 // two are mirror images, and the nodes that it starts from are its *roots*.
@@ -158,8 +158,8 @@ fn Balancer.split(edit self, group: [Int], target: Size) -> (List<Int>, List<Int
     @trade_with_all(reached, side, target)
     @mark(reached, unreached)
     side = if side is :givers { :takers } else { :givers }
-    if round <= last_detour_round {
-      if round >= first_detour_round { @trade_by_detours(group, side, target) }
+    if round <= last_long_path_round {
+      if round >= first_long_path_round { @trade_by_long_paths(group, side, target) }
       round += 1
     }
   }

@@ -7,8 +7,8 @@
 
 part proofs/zoning
 
-import ../orient { Arc, has_arc, is_rising, reaches_itself, reaches_neighbor, reaches_via }
-import ./links { Links, has_link }
+import ../../orient { Arc, has_arc, is_rising, reaches_itself, reaches_neighbor, reaches_via }
+import ../links { Links, has_link }
 
 const unseen = -1
 const unlabeled = -1

@@ -1,4 +1,4 @@
-import ../orient { Edge }
+import ../../orient { Edge }
 
 fn hops_of(graph: Graph, tolls: [Toll], roots: [Int]) -> List<(Int, Int)> {
   search(Links.new(graph), tolls, roots).map(hop => (hop.from, hop.to))

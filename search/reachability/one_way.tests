@@ -1,4 +1,4 @@
-import ../orient { Edge }
+import ../../orient { Edge }
 
 test "the search can carry on past each bridge" {
   ring: List<Edge> = [Edge.free(1, 2), Edge.fixed(3, 2), Edge.free(3, 1)]

@@ -1,8 +1,8 @@
-// Trades along paths of any length, which a depth-first search finds. It tries each link once, so
-// it takes no longer than a round does.
+// Moves load along paths of any length, which a depth-first search finds. It tries each link once,
+// so it takes no longer than a round does.
 part of path_reversal
 
-fn Balancer.trade_by_detours(edit self, group: [Int], side: Side, target: Size) {
+fn Balancer.trade_by_long_paths(edit self, group: [Int], side: Side, target: Size) {
   proved require @is_sound(), @is_group(group)
   claim @is_sound() and @follows(old self, target)
   claim every distance in @distances { distance < 0 }
@@ -21,7 +21,7 @@ fn Balancer.trade_by_detours(edit self, group: [Int], side: Side, target: Size) 
     while side.need(@loads[node], target) < 0 {
       decreases @excess(target)
 
-      if not @trade_by_detour(node, side, target) { break }
+      if not @trade_by_long_path(node, side, target) { break }
     }
   }
 
@@ -29,14 +29,14 @@ fn Balancer.trade_by_detours(edit self, group: [Int], side: Side, target: Size) 
 }
 
 // Returns false if the links that haven't been tried don't lead from the partner to a root.
-fn Balancer.trade_by_detour(edit self, partner: Int, side: Side, target: Size) -> Bool {
+fn Balancer.trade_by_long_path(edit self, partner: Int, side: Side, target: Size) -> Bool {
   proved require @is_sound(), @is_in_group(partner), @need_at(partner, side, target) < 0
   claim @is_sound() and @follows(old self, target)
   claim if result { @excess(target) < (old self).excess(target) }
   claim never panics
   claim terminates
 
-  root = @find_detour(partner, side, target) else return false
+  root = @find_long_path(partner, side, target) else return false
   stops = @path.map(link => link.neighbor)
   @trade_along_path(side, partner, root, proof_only(target))
 
@@ -49,7 +49,7 @@ fn Balancer.trade_by_detour(edit self, partner: Int, side: Side, target: Size) -
 // Sets `path` to one from the partner to a root, and returns that root. The true distances aren't
 // known, so they count down along the path from more than any could be. A dead end keeps its own,
 // and so isn't entered again.
-fn Balancer.find_detour(edit self, partner: Int, side: Side, target: Size) -> Int? {
+fn Balancer.find_long_path(edit self, partner: Int, side: Side, target: Size) -> Int? {
   proved require @is_sound(), @is_in_group(partner)
   claim @only_searched(old self)
   claim if result is some(root) {

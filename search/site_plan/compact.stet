@@ -1,8 +1,8 @@
 // Renumbers a graph that will be searched many times. Nodes without an edge are left out. Nearby
 // nodes and edges get nearby numbers, so a search seldom has to wait for memory.
 
-import ../orient { Edge, Graph }
-import ./links { Links }
+import ../../orient { Edge, Graph }
+import ../links { Links }
 
 // Each edge is written the same way round as before, and `origins` has the position that it had.
 pub data Compact { graph: Graph, origins: List<Int> }

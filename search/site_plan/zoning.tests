@@ -1,4 +1,4 @@
-import ../orient { Edge, Graph }
+import ../../orient { Edge, Graph }
 
 test "a ring shares a label, which is higher than those that it leads to" {
   ring: List<Edge> = [Edge.fixed(1, 2), Edge.free(3, 2), Edge.fixed(3, 1)]

@@ -1,7 +1,7 @@
 // Finds the cheapest routes from some nodes to all the rest, by Dijkstra's search.
 
-import ../orient { Graph }
-import ./links { Links }
+import ../../orient { Graph }
+import ../links { Links }
 
 // The last edge of a route, and what the whole route costs.
 pub data Hop { edge: Int, from: Int, to: Int, cost: F64 }

@@ -8,11 +8,11 @@
 
 part proofs/one_way_path, proofs/one_way_exits, proofs/one_way_routes, proofs/one_way_bridges
 
-import ../orient {
+import ../../orient {
   Arc, Bridge, Graph, Obstacle, has_route, is_rising, members, empty_route, one_step, route_stays,
   routes_join,
 }
-import ./links { Link, Links }
+import ../links { Link, Links }
 
 // A node on the search's current path, and what's known so far about its branch.
 type Visit {

@@ -6,12 +6,12 @@
 
 part proofs/within_zones
 
-import ../orient {
+import ../../orient {
   Arc, Direction, Edge, Graph, has_route, are_carried, empty_route, open_edge_is_a_route,
   route_is_carried, route_keeps_its_side, steps_keep_routes, todays_arcs_can_go,
 }
-import ./links { Links }
-import ./one_way { Found, crossings, crossings_are_bridges, is_real_bridge }
+import ../links { Links }
+import ../reachability/one_way { Found, crossings, crossings_are_bridges, is_real_bridge }
 import ./zones { Zones }
 
 pub fn search(graph: Graph, zones: Zones) -> List<Direction> {
