@@ -1,56 +1,18 @@
 # orient
-A Stet package that turns two-way links into one-way links. You pass a graph in which some directions may be fixed already, and pick a goal: everyone can still get everywhere, or the incoming edges are spread evenly. You get a direction for each edge, or the thing that stands in the way. A third goal, the site plan, never refuses: it keeps every route, keeps trips short, and leaves an edge two-way where it must.
+This Stet package turns two-way links into one-way links. Use it to make corridors one-way without cutting anyone off, or to share out chores that either of two people could do. You pass a graph in which some directions may be fixed already, and you get a direction for each edge, or the thing that stands in the way.
 
-## Start here
-Add this folder to your project with `stet add PATH/TO/orient local/orient`. Nodes are numbered from 0, and an edge is known by its position in your list.
+## Which call suits your job
+- **For real corridors or streets, use `plan_site`.** It keeps every route, keeps trips short, and leaves an edge two-way where it must. It never refuses.
+- **If every edge has to be one-way and distance doesn't matter, use `keep_reachable`.** It's much faster, and names an obstacle if the job can't be done. But it ignores the length of trips, and on a 20 by 20 grid it makes them over five times as long.
+- **To share chores evenly, use `spread_load`.** Use `spread_load_within` if there's a limit to what one person can take, or `spread_load_while_away` if some people are away.
 
-```stet
-import local/orient { Edge, Graph }
+## Getting started
+Add this folder to your project with `stet add PATH/TO/orient local/orient`. Each example below is a whole program, which you can save as your project's src/main.stet and run with `stet run`. Nodes are numbered from 0, and an edge is known by its position in your list.
 
-fn main() {
-  // Three rooms in a ring. The corridor from room 2 to room 1 is one-way already.
-  rooms = Graph.new(3, [Edge.free(0, 1), Edge.fixed(2, 1), Edge.free(2, 0)])
-  for arc in rooms.keep_reachable() { Console.print("{arc.from} -> {arc.to}") }
-
-  // Four chores that person 0 or person 1 can do. Each goes to the one that its arc points to.
-  chores = Graph.new(2, List.filled(4, Edge.free(0, 1)))
-  Console.print("loads: {chores.spread_load().loads}")
-  _ = chores.spread_load_within(1) catch overload { Console.print("{overload}") }
-}
-```
-```text
-1 -> 0
-2 -> 1
-0 -> 2
-loads: [2, 2]
-nodes 0, 1 must take 4 edges, but a limit of 1 each allows 2
-```
-
-## While some people are away
-Keep the same graph, and name the nodes that are away. They get no chores, and the others share the load as evenly as that allows.
-
-```stet
-import local/orient { Edge, Graph }
-
-fn main() {
-  // Three people, and two chores for each pair of them.
-  pairs: List<Edge> = [Edge.free(0, 1), Edge.free(1, 2), Edge.free(0, 2)]
-  chores = Graph.new(3, pairs + pairs)
-  Console.print("everyone here: {chores.spread_load().loads}")
-  Console.print("1 away: {chores.spread_load_while_away([1]).loads}")
-  _ = chores.spread_load_while_away([1, 2]) catch no_cover { Console.print("{no_cover}") }
-}
-```
-```text
-everyone here: [2, 2, 2]
-1 away: [3, 0, 3]
-edge 1 can only go to a node that's away
-```
-
-A chore that nobody who's here can take is refused: one whose parties are both away, or one that's fixed on someone who's away.
+For a longer example, which gives the nodes names and handles each refusal, run `stet run demo/main.stet` in this folder.
 
 ## Planning a site
-A real site has dead ends and cut-off parts, which `keep_reachable` would refuse one at a time. `plan_site` takes any graph.
+`plan_site` takes any graph, even one with dead ends and cut-off parts.
 
 ```stet
 import local/orient { Edge, Graph }
@@ -80,7 +42,69 @@ zones: [[0, 1, 2, 3], [4]]
 
 *Today* means the graph as you gave it, where a free edge can be walked both ways. Two nodes share a *zone* just when each can reach the other today, so the zones show every cut-off part at once.
 
-demo/main.stet is a longer program, which gives the nodes names and handles each refusal.
+## Making every edge one-way
+`keep_reachable` gives each edge a direction, called an *arc*, so that everyone can still get everywhere.
+
+```stet
+import local/orient { Edge, Graph }
+
+fn main() {
+  // Three rooms in a ring. The corridor from room 2 to room 1 is one-way already.
+  ring: List<Edge> = [Edge.free(0, 1), Edge.fixed(2, 1), Edge.free(2, 0)]
+  for arc in Graph.new(3, ring).keep_reachable() { Console.print("{arc.from} -> {arc.to}") }
+
+  // A dead end can't be one-way.
+  rooms = Graph.new(4, ring + [Edge.free(2, 3)])
+  _ = rooms.keep_reachable() catch obstacle { Console.print("{obstacle}") }
+}
+```
+```text
+1 -> 0
+2 -> 1
+0 -> 2
+edge 3 is a bridge, the only link to node 3
+```
+
+## Sharing chores
+A chore is an edge between the two people who could do it, and it goes to the one that its arc points to.
+
+```stet
+import local/orient { Edge, Graph }
+
+fn main() {
+  // Four chores that person 0 or person 1 can do.
+  chores = Graph.new(2, List.filled(4, Edge.free(0, 1)))
+  Console.print("loads: {chores.spread_load().loads}")
+  _ = chores.spread_load_within(1) catch overload { Console.print("{overload}") }
+}
+```
+```text
+loads: [2, 2]
+nodes 0, 1 must take 4 edges, but a limit of 1 each allows 2
+```
+
+## Sharing chores while some people are away
+Keep the same graph, and name the nodes that are away. They get no chores, and the others share the load as evenly as that allows.
+
+```stet
+import local/orient { Edge, Graph }
+
+fn main() {
+  // Three people, and two chores for each pair of them.
+  pairs: List<Edge> = [Edge.free(0, 1), Edge.free(1, 2), Edge.free(0, 2)]
+  chores = Graph.new(3, pairs + pairs)
+  Console.print("everyone here: {chores.spread_load().loads}")
+  Console.print("1 away: {chores.spread_load_while_away([1]).loads}")
+  _ = chores.spread_load_while_away([1, 2]) catch no_cover { Console.print("{no_cover}") }
+}
+```
+```text
+everyone here: [2, 2, 2]
+1 away: [3, 0, 3]
+edge 1 can only go to a node that's away
+```
+
+A chore that nobody who's here can take is refused: one whose parties are both away, or one that's fixed on someone who's away.
 
 ## Calls
 | Call | Returns | Or fails with |
@@ -136,7 +160,7 @@ Site plans
 - Every node is in exactly one zone, with just the nodes that it can get to and back from today. A zone's nodes are in rising order, and the zones are in the order of their lowest nodes.
 - `keep_reachable` succeeds just when the plan has no two-way edge and at most one zone.
 
-The claims are on the six calls, in orient.stet, reachability.stet, loads.stet, away.stet and site_plan.stet. The reasons are in proofs/ and search/proofs/.
+The claims are on the six calls, in orient.stet, reachability.stet, loads.stet, away.stet and site_plan.stet. The reasons are in the folders named proofs/.
 
 ### Where the proofs stop
 - They say that a call ends, but not how soon, or in how much memory. Memory grows with the node count as well as the edges, so limit a count that comes from outside.
@@ -144,10 +168,7 @@ The claims are on the six calls, in orient.stet, reachability.stet, loads.stet, 
 - `stet add` still reports loops that may not terminate, since it doesn't read claims. Each is proved to end, which `stet prove deps` confirms. A program that calls the package can say `must terminate` and `must not panic`.
 
 ## What's only tested
-- Which group is named when a fixed edge is the only link. If nothing else is in the way, it's the side that the edge points to.
-- The length of a site plan's trips.
-- The wording of messages.
-- Speed.
+The length of a site plan's trips, the speed of every call and the wording of messages are only tested. So is which group is named when a fixed edge is the only link. If nothing else is in the way, it's the side that the edge points to.
 
 The tests also compare the reachability and load calls with a trial of all possible directions, on every graph of three nodes and up to four edges and on small random ones. For `spread_load_while_away` it's up to three edges, with each choice of who's away. They compare site plans with a slow, plain account of the rules, on every graph of three nodes and up to three edges and on random ones. That would catch a claim which says the wrong thing.
 
@@ -195,32 +216,30 @@ A grid's longest trip is held to 1.5 times too. In 60,000 more shuffles of the 1
 | Oblong halls, with up to three doors anywhere | 1.18 | 600 |
 | Halls that are rings of 20 to 150 nodes | 2.11 | 400 |
 
-Some growth can't be helped: a single ring's trips about double, whatever the plan. On a site unlike these, measure the trips before you rely on them.
+A binary tree of 1,023 nodes with a ring through its leaves, which that program doesn't try, grows 2.4 times. Some growth can't be helped: a single ring's trips about double, whatever the plan. On a site unlike these, measure the trips before you rely on them.
 
 ## Speed
-`keep_reachable` takes time in proportion to the graph's size. The load calls run rounds of path reversal, and each round takes about that long. Nothing recurses, and only memory limits a graph's size.
+These are the slowest times among the shapes that the tests try, on one core, as `stet build` makes a program. Nothing recurses, so only memory limits a graph's size.
 
-These are the slowest of the twelve shapes in test/large.stet, on one core:
-
-| Edges | `keep_reachable` | `spread_load` | Memory |
+| Call | Edges | Time | Memory |
 |-|-|-|-|
-| About 1 million | 0.2 s | 1 s | 170 MB |
-| About 10 million | 2.6 s | 18 s | 1.4 GB |
+| `keep_reachable` | 1 million | 0.2 s | Up to 170 MB |
+| | 10 million | 2.6 s | Up to 1.4 GB |
+| The load calls | 1 million | 1 s | 170 MB |
+| | 10 million | 18 s | 1.4 GB |
+| `plan_site` | 100,000 | 1.4 s | 56 MB |
+| | 1 million | 28 s | 530 MB |
 
-That test fails if either call goes over its limit on any shape, at about a million edges. It times `spread_load` again with each shape's free edges written toward a random node. A limit is three or more times the usual time, and is scaled to the machine by timing a sort.
+`keep_reachable` takes time in proportion to the graph's size. The time of `plan_site` grows a little faster than the edges, and your numbering makes little difference to it. Even a development build plans those sites of 100,000 edges within 10 s.
 
-`spread_load_while_away` makes one pass over the list and one over a copy of the edges, and then runs the same search. That test also times it on each shape with 1% and with half of the nodes away. The slowest took 0.8 s at a million edges, and 13 s at 10 million. A graph that's nearly even as it's written loses that head start when load has to move: a grid of a million edges that's written row by row takes 0.02 s with everyone here, and 0.8 s with 1% away. **So a spread with some away can be as slow as the slowest ordinary one.** On the shuffled 707 by 707 grid in REVIEWS.md it took 18 s, against 0.1 s with everyone here.
+Some graphs take longer than the table suggests.
+- **The load calls can grow faster than the graph,** by a factor of up to the square root of its edges. The slowest that we know is a square grid with an extra fixed edge into each node of its two diagonals. At a million edges it takes about 4 s, or 25 s shuffled, so give nearby nodes nearby numbers where you can.
+- **Repeated chores are slower when their copies are far apart.** A 100 by 100 grid's edge list, repeated 50 times, took 6 to 9 s to spread. With each edge's copies side by side it took 1.4 s.
+- **A spread with some away can be as slow as the slowest ordinary one,** even if the graph is quick with everyone here. Take a 707 by 707 grid, give each node of its two diagonals a free edge written toward a new node of its own, and shuffle the node numbers and the edges' order. It took 0.1 s with everyone here, and 18 s with the 1,413 new nodes away.
+- **Unused node numbers take memory,** and each is a zone of a site plan. A 10 by 10 grid took 0.2 s to plan among a million nodes, and 1.4 s and 2.3 GB among ten million.
 
-On other shapes the load calls can grow faster than the graph, since the number of rounds can grow with the square root of the edges. The slowest that we know is a square grid with an extra fixed edge into each node of its two diagonals. At a million edges it takes about 4 s, or 25 s if its nodes and edges are numbered at random. So give nearby nodes nearby numbers where you can.
-
-`plan_site` makes about 100 searches for cheapest routes on a large site, and up to about 270 on a small one. Its time grows a little faster than the edges. It runs them on a renumbered copy, so your numbering makes little difference. test/large_sites.stet fails if a site of 100,000 edges takes over 10 s, even in a development build, where the slowest took 2.3 s. That test used 56 MB, or 530 MB at a million edges. These are its times as `stet build` makes it:
-
-| Site | 100,000 edges | Shuffled | 1 million edges | Shuffled |
-|-|-|-|-|-|
-| Grid | 1.1 s | 1.2 s | 13 s | 14 s |
-| Town | 1.3 s | 1.3 s | 17 s | 17 s |
-| Ring | 0.2 s | 0.4 s | 4 s | 7 s |
-| Path | 0.2 s | 0.3 s | 3 s | 6 s |
-| Ring with a hub | 1.2 s | 1.4 s | 26 s | 28 s |
-
-Those searches skip unused node numbers, though each is still a zone and takes memory. A 10 by 10 grid took 0.2 s among a million nodes, and 1.4 s and 2.3 GB among ten million. test/numbering.stet allows 1 s and 10 s. It also fails if shuffling makes one of its sites over three times as slow.
+## Working on the package
+NOTES.md has the rules that must always hold, and search/README.md is a map of the searches. Check a change with `stet prove --thorough`, and then `stet test --thorough --scripts`.
+- tests/ has the tests of the calls, their slow model and their helpers. The bounds on trips are in tests/bounds.stet.
+- test/ has the scripts, which time the calls on large graphs and prove a program that imports the package. Each timing script explains its own limits.
+- slow/trips.stet measures the worst trips above. It takes about half an hour, so build it with `stet build`, and run it when you change the traffic simulation.
