@@ -33,10 +33,14 @@ internal proof fn open_edge_is_a_route(
   require directions.size == graph.edges.size, graph.is_open(directions, edge, from, to)
   claim has_arc(graph.arcs(directions), from, to) and has_route(graph.arcs(directions), from, to)
 
+  // These three steps save a long search in a program that imports the package, which doesn't get
+  // proofs/found. The arc is one of this edge's.
   prove graph.edges[edge].arcs(directions[edge]).has(Arc { from, to })
 
-  // This saves the prover a long search.
+  // So it's listed among all the edges' arcs.
   arc_is_listed(graph, directions, edge, Arc { from, to }, graph.edges.size)
+
+  // That list is what `arcs` means.
   prove graph.arcs(directions).has(Arc { from, to })
 
   one_step(graph.arcs(directions), from, to)
@@ -48,6 +52,7 @@ proof fn arc_is_listed(graph: Graph, directions: [Direction], edge: Int, arc: Ar
   decreases end
   claim range_list(0, end).flat_map(index => graph.edges[index].arcs(directions[index])).has(arc)
 
+  // The edge is either the last one, or among those before it.
   prove range_list(0, end) == range_list(0, end - 1) + [end - 1]
 
   if edge < end - 1 { arc_is_listed(graph, directions, edge, arc, end - 1) }

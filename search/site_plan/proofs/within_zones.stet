@@ -76,6 +76,7 @@ proof fn ties_leave_a_way_out(
     zone_is_on_one_side(graph, labels, side, from, to)
   }
 
+  // A tie is free, so it can't cross the group's border.
   prove every at, anchor in anchors { group.has(anchor) == group.has(anchors[0]) } by {
     prove tied.edges[graph.edges.size + at].to == anchor
   }

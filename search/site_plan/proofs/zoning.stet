@@ -241,6 +241,7 @@ proof fn all_labels_are_right(state: Zoning) {
     exit_is_known(state, index, edge.from, edge.to)
   }
 
+  // Nodes with the same label were closed as one group, so they can reach each other.
   prove every from in 0..graph.node_count {
     every to in 0..graph.node_count {
       state.labels[from] != state.labels[to] or graph.can_reach(from, to)
