@@ -196,6 +196,13 @@ fn Search.finish(edit self, entrance: Int) {
   parent.lowest_rank = min(parent.lowest_rank, @visit.lowest_rank)
   parent.fixed_surplus += @visit.fixed_surplus
   @visit = parent
+
+  // The visits above the parent keep their shares. Saying so saves the prover a long search.
+  prove every depth in 0..@path.size {
+    @visit_at(depth) == (old self).visit_at(depth)
+      and @share_end(depth) == (old self).share_end(depth)
+  }
+
   prove @is_on_a_path()
   proof exits_after_finishing(old self, self, entrance)
   proof ways_after_finishing(old self, self, entrance)
